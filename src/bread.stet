@@ -1,0 +1,38 @@
+// Exact amounts of bread. They're counted in specks, which are so small that every piece the player
+// can pick is a whole number of them. So nothing is ever rounded.
+
+pub const fewest_parts = 2
+pub const most_parts = 24
+
+// The specks in one loaf. This is the least number that all of 2 to 24 divide.
+pub const loaf = 5_354_228_880
+
+// A size that the player can pick, named by its denominator: 4 is a quarter of a loaf.
+pub type Piece = Int where fewest_parts <= it <= most_parts
+
+pub fn specks(piece: Piece) -> Int {
+  claim result * piece == loaf
+  claim 0 < result < loaf
+
+  loaf / piece
+}
+
+// Writes an amount as a fraction of a loaf, in its lowest terms.
+pub fn fraction_text(amount: Int) -> Text {
+  require amount > 0
+
+  common = amount.gcd(loaf)
+  "{amount / common}/{loaf / common}"
+}
+
+// Writes unit fractions as a sum, from their denominators.
+pub fn sum_text(denominators: [Int]) -> Text { denominators.map(parts => "1/{parts}").join(" + ") }
+
+expect fraction_text(specks(4) + specks(5)) == "9/20"
+expect fraction_text(1) == "1/5354228880"
+expect sum_text([4, 5]) == "1/4 + 1/5"
+
+test "every piece is written as its own unit fraction" {
+  piece = each(fewest_parts..=most_parts)
+  expect fraction_text(specks(piece)) == "1/{piece}"
+}
