@@ -17,6 +17,11 @@ pub fn specks(piece: Piece) -> Int {
   loaf / piece
 }
 
+// What these pieces add up to, in specks.
+pub spec fn weight(pieces: [Piece]) -> Int { pieces.sum(piece => loaf / piece) }
+
+pub spec fn all_differ(pieces: [Piece]) -> Bool { pieces.all_distinct(piece => piece) }
+
 // Writes an amount as a fraction of a loaf, in its lowest terms.
 pub fn fraction_text(amount: Int) -> Text {
   require amount > 0
