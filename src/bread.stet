@@ -22,12 +22,18 @@ pub spec fn weight(pieces: [Piece]) -> Int { pieces.sum(piece => loaf / piece) }
 
 pub spec fn all_differ(pieces: [Piece]) -> Bool { pieces.all_distinct(piece => piece) }
 
-// Writes an amount as a fraction of a loaf, in its lowest terms.
-pub fn fraction_text(amount: Int) -> Text {
+// Returns the top and bottom of the fraction of a loaf that this amount is.
+fn lowest_terms(amount: Int) -> (Int, Int) {
   require amount > 0
+  claim result.1 > 0 and result.0 * loaf == amount * result.1
 
   common = amount.gcd(loaf)
-  "{amount / common}/{loaf / common}"
+  (amount / common, loaf / common)
+}
+
+pub fn fraction_text(amount: Int) -> Text {
+  (top, bottom) = lowest_terms(amount)
+  "{top}/{bottom}"
 }
 
 // Writes unit fractions as a sum, from their denominators.
