@@ -1,0 +1,52 @@
+// Advice from the pieces that are already cut.
+import ./bread { Piece, all_differ, specks }
+import ./puzzle { Puzzle, wins }
+import ./search
+import ./share { Share }
+
+pub type Hint = give(Piece) | take_back(Piece) | already_won
+
+// Whether there's a win that keeps all of `cut`.
+pub spec fn can_win(puzzle: Puzzle, cut: [Piece]) -> Bool {
+  any more: List<Piece> { wins(cut + more, puzzle.portion, puzzle.greedy.size) }
+}
+
+proof fn shows_a_win(puzzle: Puzzle, cut: [Piece], more: [Piece]) {
+  require wins(cut + more, puzzle.portion, puzzle.greedy.size)
+  claim can_win(puzzle, cut)
+}
+
+// Returns the other pieces of a win that keeps all of `cut`.
+fn rest_of_win(puzzle: Puzzle, cut: [Piece]) -> List<Piece>? {
+  proved require all_differ(cut)
+  claim if result is some(more) { wins(cut + more, puzzle.portion, puzzle.greedy.size) }
+  claim if result is none { not can_win(puzzle, cut) }
+
+  gap = puzzle.portion - cut.sum(piece => specks(piece))
+  search.fill(gap, puzzle.greedy.size - 1 - cut.size, cut)
+}
+
+pub fn advise(share: Share) -> Hint {
+  claim (result is :already_won) == share.wins_with(share.pieces)
+  claim if result is :give(piece) { can_win(share.puzzle, share.pieces + [piece]) }
+  claim if result is :take_back(piece) {
+    share.pieces.has(piece) and not can_win(share.puzzle, share.pieces)
+  }
+
+  // A child who does as they're told is never refused.
+  claim if result is :give(piece) { share.refusal(piece) is none }
+
+  if rest_of_win(share.puzzle, share.pieces) is some(more) {
+    next = more.first() else return :already_won
+    prove share.pieces + more == share.pieces + [next] + more[1..]
+    proof shows_a_win(share.puzzle, share.pieces + [next], more[1..])
+    return :give(next)
+  }
+
+  // Blame the first piece that spoiled the share, since the ones before it can all stay.
+  for at, piece in share.pieces {
+    if rest_of_win(share.puzzle, share.pieces[..at + 1]) is none { return :take_back(piece) }
+  }
+
+  panic("a share with no pieces can always be won")
+}
