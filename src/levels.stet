@@ -1,0 +1,44 @@
+// The puzzles, in the order that they're played.
+import ./puzzle { Puzzle }
+
+pub data Level { place: Text, crew: Text, puzzle: Puzzle }
+
+// This is worked out when the program is built, so a puzzle that can't be won stops the build.
+pub const all: List<Level> = [
+  // Two pieces win.
+  level("The Village", 9, 20, "brick makers"),
+  level("The Village", 11, 28, "farmers"),
+  level("The Village", 13, 40, "weavers"),
+  level("The Village", 13, 42, "potters"),
+  level("The Village", 14, 45, "beekeepers"),
+  level("The Village", 5, 21, "goatherds"),
+
+  // Three pieces win, and the first is a half.
+  level("The River", 19, 20, "rowers"),
+  level("The River", 25, 28, "fishers"),
+  level("The River", 17, 21, "reed cutters"),
+  level("The River", 26, 35, "boat builders"),
+  level("The River", 27, 35, "net menders"),
+  level("The River", 29, 39, "canal diggers"),
+
+  // Two pieces win, but one is small.
+  level("The Temple", 11, 48, "painters"),
+  level("The Temple", 7, 33, "harp players"),
+  level("The Temple", 7, 45, "gardeners"),
+  level("The Temple", 11, 56, "sculptors"),
+  level("The Temple", 18, 65, "dancers"),
+  level("The Temple", 7, 72, "goldsmiths"),
+
+  // Three pieces with no half, and then four.
+  level("The Pyramid", 22, 45, "water carriers"),
+  level("The Pyramid", 31, 72, "stone cutters"),
+  level("The Pyramid", 27, 55, "ramp builders"),
+  level("The Pyramid", 33, 70, "sledge haulers"),
+  level("The Pyramid", 32, 35, "masons"),
+  level("The Pyramid", 34, 35, "master builders"),
+]
+
+fn level(place: Str, loaves: Int, workers: Int, crew: Str) -> Level {
+  puzzle = Puzzle.of(loaves, workers) else panic("greedy can't be beaten for {loaves}/{workers}")
+  Level { place, crew, puzzle }
+}
