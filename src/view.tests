@@ -1,5 +1,93 @@
-test "the screen shows the greedy answer" {
-  var session = ui.Session.new((80, 24))
-  frame = session.render((edit provider) => with ui.View = edit provider { show() })
-  expect frame.text().contains("1/3 + 1/9 + 1/180")
+// These tests play the game by its keys, with no terminal.
+import extra/tui { Frame }
+
+const left = "\x1b[D"
+const right = "\x1b[C"
+const backspace = "\x7f"
+
+type Player { game: Game, session: ui.Session }
+
+fn Player.new(size: (Int, Int) = (80, 24)) -> Player {
+  Player { game: Game.new(), session: ui.Session.new(size) }
+}
+
+fn Player.press(edit self, typed: Str) -> Frame {
+  @session.send_keys(typed)
+  edit game = @game
+  @session.render((edit provider) => with ui.View = edit provider { show(edit game) })
+}
+
+fn game_after(typed: Str) -> Game {
+  var player = Player.new()
+  _ = player.press(typed)
+  player.game
+}
+
+fn screen_after(typed: Str) -> Text {
+  var player = Player.new()
+  player.press(typed).text()
+}
+
+test "the screen shows what's owed, and the greedy answer" {
+  expect screen_after("").contains("Each worker is owed 9/20 of a loaf.")
+  expect screen_after("").contains("1/3 + 1/9 + 1/180")
+}
+
+test "a quarter and a fifth beat the greedy method" {
+  expect screen_after("{right}{right}\r{right} ").contains("2 pieces instead of 3!")
+}
+
+test "the screen says exactly how short a share is" {
+  expect screen_after("3\r9\r").contains("still short by 1/180 of a loaf")
+  expect screen_after("7\r11\r13\r17\r19\r").contains("still short by 180127/6466460 of a loaf")
+}
+
+test "a tie with the greedy method isn't a win" {
+  expect screen_after("5\r6\r12\r").contains("it took 3 pieces. You need fewer than 3.")
+}
+
+test "a refusal says why, until the next key" {
+  expect screen_after("5\r\r").contains("already used 1/5")
+  expect screen_after("\r").contains("1/2 is too big by 1/20.")
+  expect not screen_after("\r{right}").contains("too big")
+}
+
+test "the arrows stop at both ends" {
+  expect game_after(left).selected == 2
+  expect game_after(right.repeat(30)).selected == 24
+  expect game_after("9{left}").selected == 8
+}
+
+test "typing a number picks that size" {
+  size = each(2..=24)
+  expect game_after("{size}").selected == size
+}
+
+test "digits that don't make a size start a new number" {
+  expect game_after("25").selected == 5
+  expect game_after("124").selected == 4
+  expect game_after("712").selected == 12
+  expect game_after("70").selected == 7
+  expect game_after("2\r4").selected == 4
+}
+
+test "Backspace takes back the selected size, or else the latest" {
+  expect game_after("5\r6\r12\r6{backspace}").share.pieces == [5, 12]
+  expect game_after("5\r6\r12\r9{backspace}").share.pieces == [5, 6]
+  expect game_after("5\r6\r12\ruU").share.pieces == [5]
+  expect screen_after(backspace).contains("nothing to take back")
+}
+
+test "R takes back every piece" { expect game_after("5\r6\rr").share.pieces.is_empty() }
+
+test "one key follows a hint" {
+  expect screen_after("7\r5\rh").contains("1/7 must go back")
+  expect screen_after("7\r5\rh{backspace}h").contains("hand out 1/4")
+  expect game_after("7\r5\rh{backspace}h\r").share.standing() == :won
+}
+
+test "Q quits" {
+  var player = Player.new()
+  _ = player.press(each("q", "Q"))
+  expect player.session.has_quit()
 }

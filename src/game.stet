@@ -1,0 +1,70 @@
+// The state of the game, and what the player can do to it. This knows nothing about the screen.
+import ./bread { Piece }
+import ./hint { Hint }
+import ./levels
+import ./share { Refusal, Share }
+
+pub type Digit = Int where 0 <= it <= 9
+pub type Action = bigger | smaller | digit(Digit) | give | take_back | start_over | hint
+
+// The answer to the player's last key.
+pub type Notice = refused(Piece, Refusal) | hinted(Hint) | took_back(Piece) | nothing_to_take_back
+
+pub type Game {
+  pub readonly share: Share,
+  pub readonly selected: Piece = 2,
+  pub readonly notice: Notice? = none,
+  // The last key, if it was a digit that may be the first of two.
+  tens: Digit? = none,
+}
+
+pub fn Game.new() -> Game { Game { share: Share.new(levels.all[0].puzzle) } }
+
+pub fn Game.act(edit self, action: Action) {
+  @notice = none
+  tens = @tens.take()
+  match action {
+    :bigger => if Piece.of(@selected - 1) is some(piece) { @selected = piece }
+    :smaller => if Piece.of(@selected + 1) is some(piece) { @selected = piece }
+    :digit(digit) => @type_digit(tens, digit)
+    :give => @give()
+    :take_back => @take_back()
+    :start_over => @share = Share.new(@share.puzzle)
+    :hint => @ask_for_hint()
+  }
+}
+
+// Each digit picks a size at once, so 2 picks 1/2, and a 4 straight after it picks 1/24.
+fn Game.type_digit(edit self, tens: Digit?, digit: Digit) {
+  if tens is some(first) and Piece.of(first * 10 + digit) is some(piece) {
+    @selected = piece
+    return
+  }
+
+  @tens = digit
+  if Piece.of(if digit == 1 { 10 } else { digit }) is some(piece) { @selected = piece }
+}
+
+fn Game.give(edit self) {
+  @share.give(@selected) catch reason { @notice = :refused(@selected, reason) }
+}
+
+// Takes back the selected size if it's in the share, and otherwise the latest piece.
+fn Game.take_back(edit self) {
+  if not @share.pieces.has(@selected) {
+    @selected = @share.pieces.last() else {
+      @notice = :nothing_to_take_back
+      return
+    }
+  }
+
+  @share.take_back(@selected)
+  @notice = :took_back(@selected)
+}
+
+// A hint selects its piece, so that one more key follows it.
+fn Game.ask_for_hint(edit self) {
+  advice = hint.advise(@share)
+  if advice is :give(piece) | :take_back(piece) { @selected = piece }
+  @notice = :hinted(advice)
+}

@@ -1,0 +1,31 @@
+// What the game says to the player.
+import ./bread { fraction_text }
+import ./game { Notice }
+import ./share { Share }
+
+pub fn piece_count(count: Int) -> Text { count.with_noun("piece", "pieces") }
+
+pub fn standing(share: Share) -> Text {
+  count = share.pieces.size
+  to_beat = share.puzzle.greedy.size
+  match share.standing() {
+    :short(gap) if count == 0 => "Each worker is owed {fraction_text(gap)} of a loaf."
+    :short(gap) => "Each worker is still short by {fraction_text(gap)} of a loaf."
+    :too_many_pieces => "A fair share, but it took {count} pieces. You need fewer than {to_beat}."
+    :won => "You beat the greedy method: {count} pieces instead of {to_beat}!"
+  }
+}
+
+pub fn notice(about: Notice) -> Text {
+  match about {
+    :refused(piece, :already_used) => "You've already used 1/{piece}. No size may be used twice."
+    :refused(piece, :too_big(excess)) =>
+      "Not enough bread! 1/{piece} is too big by {fraction_text(excess)}."
+    :hinted(:give(piece)) => "Hint: hand out 1/{piece}. Press Enter to do it."
+    :hinted(:take_back(piece)) =>
+      "Hint: you can't win from here. 1/{piece} must go back, so press Backspace."
+    :hinted(:already_won) => "You don't need a hint. You've already won!"
+    :took_back(piece) => "You took back 1/{piece}."
+    :nothing_to_take_back => "There's nothing to take back."
+  }
+}
