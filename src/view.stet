@@ -3,6 +3,7 @@ import extra/term_ui as ui
 import ./bread
 import ./game { Game }
 import ./keys
+import ./loaves
 import ./words
 
 pub fn show(edit game: Game) {
@@ -15,6 +16,7 @@ pub fn show(edit game: Game) {
 
   puzzle = game.share.puzzle
   ui.label("Share {puzzle.loaves} loaves among {puzzle.workers} workers.")
+  ui.canvas((edit frame) => loaves.draw(edit frame, game.share))
   ui.label("Your share: {bread.sum_text(game.share.pieces)}")
   ui.label("Greedy method: {bread.sum_text(puzzle.greedy)}")
   ui.label(words.standing(game.share))
