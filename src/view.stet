@@ -1,25 +1,109 @@
 // What the screen shows.
 import extra/term_ui as ui
+import extra/tui { Run, Style }
+import ./bars
 import ./bread
-import ./game { Game }
+import ./colors
+import ./game { Game, Notice }
 import ./keys
 import ./loaves
+import ./picker
 import ./words
+
+const least_columns = 76
+const least_rows = 20
 
 pub fn show(edit game: Game) {
   if ui.is_pressed(:char('q')) or ui.is_pressed(:char('Q')) { ui.quit() }
+  ui.with_size((columns, rows) => {
+    if columns < least_columns or rows < least_rows {
+      ui.text(
+        "Please make the window at least {least_columns} by {least_rows}, or press Q to quit."
+      )
+    } else {
+      read_keys(edit game)
+      board(game, rows)
+    }
+  })
+}
+
+fn read_keys(edit game: Game) {
   ui.intercept_keys(event => {
     :key(key, :plain) = event else return false
     game.act(keys.action_for(key) else return false)
     true
   })
+}
 
-  puzzle = game.share.puzzle
-  ui.label("Share {puzzle.loaves} loaves among {puzzle.workers} workers.")
-  ui.canvas((edit frame) => loaves.draw(edit frame, game.share))
-  ui.label("Your share: {bread.sum_text(game.share.pieces)}")
-  ui.label("Greedy method: {bread.sum_text(puzzle.greedy)}")
-  ui.label(words.standing(game.share))
-  if game.notice is some(notice) { ui.label(words.notice(notice)) }
-  ui.label("Next piece: 1/{game.selected}")
+// The loaves take all the rows that the rest leaves.
+fn board(game: Game, rows: Int) {
+  share = game.share
+  ui.column(gap: if rows >= 24 { 1 } else { 0 }, padding: (2, 0), () => {
+    ui.column(() => {
+      ui.label("Share {share.puzzle.loaves} loaves among {share.puzzle.workers} workers.")
+      ui.canvas((edit frame) => loaves.draw(edit frame, share))
+    })
+
+    ui.column(() => comparison(game, bar_height: if rows >= 36 { 3 } else { 1 }))
+    ui.column(() => {
+      is_won = share.standing() is :won
+      style = Style { color: if is_won { colors.good } else { :usual }, bold: true }
+      ui.label(words.standing(share), style: style)
+      notice_line(game.notice)
+      ui.canvas(
+        height: :fixed(picker.height),
+        (edit frame) => picker.draw(edit frame, share, game.selected),
+      )
+      key_line([
+        ("←→", "size"),
+        ("Enter", "hand out"),
+        ("Backspace", "take back"),
+        ("H", "hint"),
+        ("Q", "quit"),
+      ])
+    })
+  })
+}
+
+fn comparison(game: Game, bar_height: Size) {
+  share = game.share
+  sum_line("Your share:", share.pieces)
+  ui.canvas(
+    height: :fixed(bar_height),
+    (edit frame) => bars.draw_share(edit frame, share, game.selected),
+  )
+  sum_line("Greedy method:", share.puzzle.greedy)
+  ui.canvas(
+    height: :fixed(bar_height),
+    (edit frame) => bars.draw_greedy(edit frame, share.puzzle.greedy),
+  )
+}
+
+fn sum_line(title: Str, denominators: [Int]) {
+  ui.row(gap: 1, () => {
+    ui.label(title, width: :fixed(14))
+    ui.label(bread.sum_text(denominators), style: Style { bold: true }, width: :fill)
+    ui.label(words.piece_count(denominators.size))
+  })
+}
+
+fn notice_line(latest: Notice?) {
+  notice = latest else return ui.label("")
+  color = match notice {
+    :refused(_, _) | :nothing_to_take_back => colors.warning
+    :hinted(_) | :took_back(_) => colors.advice
+  }
+
+  ui.label(words.notice(notice), style: Style { color })
+}
+
+fn key_line(uses_of_keys: [(Str, Str)]) {
+  var runs = List<Run>()
+  for (key, purpose) in uses_of_keys {
+    if not runs.is_empty() { runs.push(Run { text: "  " }) }
+    runs.push(Run { text: key, style: Style { color: colors.crust, bold: true } })
+    runs.push(Run { text: " {purpose}" })
+  }
+
+  ui.styled_text(runs, wraps: false, align: :center)
 }

@@ -91,3 +91,22 @@ test "Q quits" {
   _ = player.press(each("q", "Q"))
   expect player.session.has_quit()
 }
+
+test "the picker marks the sizes that are used, and highlights the selected one" {
+  var player = Player.new()
+  frame = player.press("5\r17")
+  expect frame.text().contains(" 1  1  1  ✓  1 ")
+  expect frame.runs().any(row => row.any(run => run.style.reverse and run.text.trim() == "17"))
+}
+
+test "a window that's too small says so, and the game waits" {
+  var player = Player.new(each((75, 24), (80, 19)))
+  expect player.press("4\r").text().contains("at least 76 by 20")
+  player.session.resize((76, 20))
+  expect player.press("").text().contains("is owed 9/20")
+}
+
+test "a screen of any size can be drawn" (columns: u8, rows: u8) {
+  var player = Player.new((Int(columns), Int(rows)))
+  _ = player.press("3\r9\rh")
+}
