@@ -2,23 +2,46 @@
 import ./bread { Piece }
 import ./hint { Hint }
 import ./levels
+import ./round { Round }
 import ./share { Refusal, Share }
 
 pub type Digit = Int where 0 <= it <= 9
-pub type Action = bigger | smaller | digit(Digit) | give | take_back | start_over | hint
+
+pub type Action =
+  | bigger
+  | smaller
+  | digit(Digit)
+  | give
+  | take_back
+  | start_over
+  | hint
+  | next_level
+  | previous_level
 
 // The answer to the player's last key.
 pub type Notice = refused(Piece, Refusal) | hinted(Hint) | took_back(Piece) | nothing_to_take_back
 
 pub type Game {
-  pub readonly share: Share,
+  // There's one for each level.
+  pub readonly rounds: List<Round>,
+  pub readonly level: Size = 0,
   pub readonly selected: Piece = 2,
   pub readonly notice: Notice? = none,
   // The last key, if it was a digit that may be the first of two.
   tens: Digit? = none,
+} where level < rounds.size
+
+pub fn Game.new() -> Game {
+  Game { rounds: levels.all.map(level => Round.new(level.puzzle)) }
 }
 
-pub fn Game.new() -> Game { Game { share: Share.new(levels.all[0].puzzle) } }
+pub fn Game.round(self) -> read Round { @rounds[@level] }
+
+pub fn Game.share(self) -> read Share { @rounds[@level].share }
+
+pub fn Game.stars(self) -> Int { @rounds.sum(played => played.stars) }
+
+pub fn Game.solved_count(self) -> Int { @rounds.count(played => played.is_solved()) }
 
 pub fn Game.act(edit self, action: Action) {
   @notice = none
@@ -29,9 +52,17 @@ pub fn Game.act(edit self, action: Action) {
     :digit(digit) => @type_digit(tens, digit)
     :give => @give()
     :take_back => @take_back()
-    :start_over => @share = Share.new(@share.puzzle)
+    :start_over => @rounds[@level].start_over()
     :hint => @ask_for_hint()
+    :next_level => @go_to(@level + 1)
+    :previous_level => @go_to(@level - 1)
   }
+}
+
+// The first level follows the last.
+fn Game.go_to(edit self, level: Int) {
+  @level = level.floor_mod(@rounds.size)
+  @selected = bread.fewest_parts
 }
 
 // Each digit picks a size at once, so 2 picks 1/2, and a 4 straight after it picks 1/24.
@@ -46,25 +77,25 @@ fn Game.type_digit(edit self, tens: Digit?, digit: Digit) {
 }
 
 fn Game.give(edit self) {
-  @share.give(@selected) catch reason { @notice = :refused(@selected, reason) }
+  @rounds[@level].give(@selected) catch reason { @notice = :refused(@selected, reason) }
 }
 
 // Takes back the selected size if it's in the share, and otherwise the latest piece.
 fn Game.take_back(edit self) {
-  if not @share.pieces.has(@selected) {
-    @selected = @share.pieces.last() else {
+  if not @share().pieces.has(@selected) {
+    @selected = @share().pieces.last() else {
       @notice = :nothing_to_take_back
       return
     }
   }
 
-  @share.take_back(@selected)
+  @rounds[@level].take_back(@selected)
   @notice = :took_back(@selected)
 }
 
 // A hint selects its piece, so that one more key follows it.
 fn Game.ask_for_hint(edit self) {
-  advice = hint.advise(@share)
+  advice = @rounds[@level].ask_for_hint()
   if advice is :give(piece) | :take_back(piece) { @selected = piece }
   @notice = :hinted(advice)
 }

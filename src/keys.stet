@@ -11,6 +11,8 @@ pub fn action_for(key: Key) -> Action? {
     :backspace | :delete | :char('u' | 'U') => :take_back
     :char('r' | 'R') => :start_over
     :char('h' | 'H') => :hint
+    :char('n' | 'N') => :next_level
+    :char('p' | 'P') => :previous_level
     :char(char) => :digit(try char.to_digit(10))
     else => none
   }

@@ -6,6 +6,7 @@ import ./bread
 import ./colors
 import ./game { Game, Notice }
 import ./keys
+import ./levels
 import ./loaves
 import ./picker
 import ./words
@@ -37,10 +38,11 @@ fn read_keys(edit game: Game) {
 
 // The loaves take all the rows that the rest leaves.
 fn board(game: Game, rows: Int) {
-  share = game.share
+  share = game.share()
   ui.column(gap: if rows >= 24 { 1 } else { 0 }, padding: (2, 0), () => {
     ui.column(() => {
-      ui.label("Share {share.puzzle.loaves} loaves among {share.puzzle.workers} workers.")
+      header(game)
+      ui.label(words.task(levels.all[game.level]), style: Style { bold: true })
       ui.canvas((edit frame) => loaves.draw(edit frame, share))
     })
 
@@ -59,14 +61,26 @@ fn board(game: Game, rows: Int) {
         ("Enter", "hand out"),
         ("Backspace", "take back"),
         ("H", "hint"),
+        ("N", "next"),
         ("Q", "quit"),
       ])
     })
   })
 }
 
+fn header(game: Game) {
+  place = levels.all[game.level].place
+  left = " {place} · Puzzle {game.level + 1} of {game.rounds.size} · {words.score(game.round())}"
+  right = "{words.rank(game.solved_count())} · ★ {game.stars()} "
+  ui.canvas(height: :fixed(1), (edit frame) => {
+    style = Style { color: colors.crust, reverse: true }
+    frame.put(0, 0, left.pad_end(frame.columns), style)
+    frame.put(frame.columns - right.char_count(), 0, right, style)
+  })
+}
+
 fn comparison(game: Game, bar_height: Size) {
-  share = game.share
+  share = game.share()
   sum_line("Your share:", share.pieces)
   ui.canvas(
     height: :fixed(bar_height),

@@ -72,18 +72,18 @@ test "digits that don't make a size start a new number" {
 }
 
 test "Backspace takes back the selected size, or else the latest" {
-  expect game_after("5\r6\r12\r6{backspace}").share.pieces == [5, 12]
-  expect game_after("5\r6\r12\r9{backspace}").share.pieces == [5, 6]
-  expect game_after("5\r6\r12\ruU").share.pieces == [5]
+  expect game_after("5\r6\r12\r6{backspace}").share().pieces == [5, 12]
+  expect game_after("5\r6\r12\r9{backspace}").share().pieces == [5, 6]
+  expect game_after("5\r6\r12\ruU").share().pieces == [5]
   expect screen_after(backspace).contains("nothing to take back")
 }
 
-test "R takes back every piece" { expect game_after("5\r6\rr").share.pieces.is_empty() }
+test "R takes back every piece" { expect game_after("5\r6\rr").share().pieces.is_empty() }
 
 test "one key follows a hint" {
   expect screen_after("7\r5\rh").contains("1/7 must go back")
   expect screen_after("7\r5\rh{backspace}h").contains("hand out 1/4")
-  expect game_after("7\r5\rh{backspace}h\r").share.standing() == :won
+  expect game_after("7\r5\rh{backspace}h\r").share().standing() == :won
 }
 
 test "Q quits" {
@@ -109,4 +109,45 @@ test "a window that's too small says so, and the game waits" {
 test "a screen of any size can be drawn" (columns: u8, rows: u8) {
   var player = Player.new((Int(columns), Int(rows)))
   _ = player.press("3\r9\rh")
+}
+
+test "a win earns three stars, less one for each hint, but never none" {
+  expect game_after("4\r5\r").stars() == 3
+  expect game_after("h\r5\r").stars() == 2
+  expect game_after("h\rh\r").stars() == 1
+  expect game_after("3\rh{backspace}h\rh\r").stars() == 1
+  expect game_after("5\r6\r12\r").stars() == 0
+}
+
+test "hearing the same hint again is free, but starting over doesn't refund it" {
+  expect game_after("hhh\r5\r").stars() == 2
+  expect game_after("hr4\r5\r").stars() == 2
+  expect screen_after("hr").contains("Worth 2 stars")
+}
+
+test "stars are earned once, and kept" {
+  expect game_after("4\r5\r{backspace}\r").stars() == 3
+  expect game_after("4\r5\rrh\rh\r").stars() == 3
+  expect screen_after("h\r5\rr").contains("Solved ★★☆")
+}
+
+test "each level keeps its pieces while the player is away" {
+  expect screen_after("4\rn").contains("Share 11 loaves among 28 farmers")
+  expect game_after("4\rn").share().pieces.is_empty()
+  expect game_after("4\rn7\rp").share().pieces == [4]
+  expect game_after("p").level == 23 and game_after("pn").level == 0
+}
+
+test "three wins make a pupil an apprentice" {
+  expect screen_after("4\r5\rn4\r7\rn").contains("Pupil · ★ 6")
+  expect screen_after("4\r5\rn4\r7\rn5\r8\r").contains("Apprentice · ★ 9")
+}
+
+test "every level fits the smallest window, and can be won there by hints" {
+  var player = Player.new((least_columns, least_rows))
+  _ = player.press("n".repeat(each(0..24)))
+  while player.game.share().standing() is not :won {
+    expect not player.press("h").text().contains("…")
+    expect not player.press("\r").text().contains("…")
+  }
 }

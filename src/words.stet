@@ -1,9 +1,35 @@
 // What the game says to the player.
 import ./bread { fraction_text }
 import ./game { Notice }
+import ./levels { Level }
+import ./round { Round, Stars, most_stars }
 import ./share { Share }
 
 pub fn piece_count(count: Int) -> Text { count.with_noun("piece", "pieces") }
+
+pub fn stars(count: Stars) -> Text { "★".repeat(count) + "☆".repeat(most_stars - count) }
+
+pub fn score(played: Round) -> Text {
+  if played.is_solved() {
+    "Solved {stars(played.stars)}"
+  } else {
+    "Worth {played.stars_on_offer.with_noun("star", "stars")}"
+  }
+}
+
+// The scribe's rank goes up with the number of levels solved.
+pub table rank(solved: Int) -> Str {
+  0..=2   => "Pupil"
+  3..=7   => "Apprentice"
+  8..=15  => "Scribe"
+  16..=23 => "Chief Scribe"
+  else    => "Royal Scribe"
+}
+
+pub fn task(level: Level) -> Text {
+  puzzle = level.puzzle
+  "Share {puzzle.loaves} loaves among {puzzle.workers} {level.crew}, in fewer than {puzzle.greedy.size} pieces each."
+}
 
 pub fn standing(share: Share) -> Text {
   count = share.pieces.size
@@ -12,7 +38,7 @@ pub fn standing(share: Share) -> Text {
     :short(gap) if count == 0 => "Each worker is owed {fraction_text(gap)} of a loaf."
     :short(gap) => "Each worker is still short by {fraction_text(gap)} of a loaf."
     :too_many_pieces => "A fair share, but it took {count} pieces. You need fewer than {to_beat}."
-    :won => "You beat the greedy method: {count} pieces instead of {to_beat}!"
+    :won => "You beat the greedy method: {count} pieces instead of {to_beat}! Press N to go on."
   }
 }
 
