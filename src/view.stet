@@ -4,15 +4,18 @@ import extra/tui { Run, Style }
 import ./bars
 import ./bread
 import ./colors
+import ./crowd
 import ./game { Game, Notice }
 import ./keys
 import ./levels
 import ./loaves
 import ./picker
+import ./share { Share }
 import ./words
 
 const least_columns = 76
 const least_rows = 20
+const cheering_beat = 120ms
 
 pub fn show(edit game: Game) {
   if ui.is_pressed(:char('q')) or ui.is_pressed(:char('Q')) { ui.quit() }
@@ -44,6 +47,7 @@ fn board(game: Game, rows: Int) {
       header(game)
       ui.label(words.task(levels.all[game.level]), style: Style { bold: true })
       ui.canvas((edit frame) => loaves.draw(edit frame, share))
+      workers(share)
     })
 
     ui.column(() => comparison(game, bar_height: if rows >= 36 { 3 } else { 1 }))
@@ -77,6 +81,19 @@ fn header(game: Game) {
     frame.put(0, 0, left.pad_end(frame.columns), style)
     frame.put(frame.columns - right.char_count(), 0, right, style)
   })
+}
+
+fn workers(share: Share) {
+  var beat: Int? = none
+  if share.standing() is :won {
+    _ = ui.every("cheer", cheering_beat)  // This only makes the view run again.
+    beat = ui.elapsed().ms() / cheering_beat.ms()
+  }
+
+  ui.canvas(
+    height: :fixed(crowd.height),
+    (edit frame) => crowd.draw(edit frame, share.puzzle.workers, beat),
+  )
 }
 
 fn comparison(game: Game, bar_height: Size) {

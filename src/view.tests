@@ -151,3 +151,11 @@ test "every level fits the smallest window, and can be won there by hints" {
     expect not player.press("\r").text().contains("…")
   }
 }
+
+test "the workers cheer only for a win, and keep moving" {
+  expect not screen_after("5\r6\r12\r").contains("Y  Y")
+  var player = Player.new()
+  first = player.press("4\r5\r").text()
+  player.session.advance(cheering_beat)
+  expect first.contains("Y  Y") and player.press("").text() != first
+}
