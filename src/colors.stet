@@ -7,9 +7,16 @@ pub const good = Color.rgb(60, 176, 96)
 pub const warning = Color.rgb(226, 88, 72)
 pub const advice = Color.rgb(64, 156, 220)
 
-// Each size has a hue of its own, far from its neighbors' and from the color of uncut bread.
+// The hues of 1/2 to 1/24, in degrees. Sizes that are neighbors, or that win a level together, are
+// far apart, and none is near the color of uncut bread.
+const hues = [
+  110, 256, 356, 160, 212, 292, 224, 336, 192, 326, 172, 280, 8, 182, 316, 202, 90, 268, 140, 304,
+  75, 240, 346,
+]
+
+// The greedy method's smaller pieces use the same hues again.
 pub fn of_piece(parts: Int, is_shaded: Bool = false) -> Color {
-  hue = 80 + parts % 23 * 9 % 23 * 12
+  hue = hues[(parts - 2) % hues.size]
   brightest = if is_shaded { 160 } else { 220 }
   :rgb(channel(hue, 0, brightest), channel(hue, 120, brightest), channel(hue, 240, brightest))
 }

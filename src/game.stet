@@ -17,6 +17,9 @@ pub type Action =
   | hint
   | next_level
   | previous_level
+  | help
+
+pub type Page = welcome | puzzle | finale
 
 // The answer to the player's last key.
 pub type Notice = refused(Piece, Refusal) | hinted(Hint) | took_back(Piece) | nothing_to_take_back
@@ -24,11 +27,13 @@ pub type Notice = refused(Piece, Refusal) | hinted(Hint) | took_back(Piece) | no
 pub type Game {
   // There's one for each level.
   pub readonly rounds: List<Round>,
+  pub readonly page: Page = :welcome,
   pub readonly level: Size = 0,
   pub readonly selected: Piece = 2,
   pub readonly notice: Notice? = none,
   // The last key, if it was a digit that may be the first of two.
   tens: Digit? = none,
+  has_seen_finale: Bool = false,
 } where level < rounds.size
 
 pub fn Game.new() -> Game {
@@ -44,6 +49,12 @@ pub fn Game.stars(self) -> Int { @rounds.sum(played => played.stars) }
 pub fn Game.solved_count(self) -> Int { @rounds.count(played => played.is_solved()) }
 
 pub fn Game.act(edit self, action: Action) {
+  // A key that closes a page does nothing else, since the player couldn't see the puzzle.
+  if @page is not :puzzle {
+    @page = :puzzle
+    return
+  }
+
   @notice = none
   tens = @tens.take()
   match action {
@@ -54,9 +65,16 @@ pub fn Game.act(edit self, action: Action) {
     :take_back => @take_back()
     :start_over => @rounds[@level].start_over()
     :hint => @ask_for_hint()
-    :next_level => @go_to(@level + 1)
+    :next_level => @go_on()
     :previous_level => @go_to(@level - 1)
+    :help => @page = :welcome
   }
+}
+
+fn Game.go_on(edit self) {
+  if @has_seen_finale or @solved_count() < @rounds.size { return @go_to(@level + 1) }
+  @page = :finale
+  @has_seen_finale = true
 }
 
 // The first level follows the last.

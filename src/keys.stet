@@ -13,6 +13,7 @@ pub fn action_for(key: Key) -> Action? {
     :char('h' | 'H') => :hint
     :char('n' | 'N') => :next_level
     :char('p' | 'P') => :previous_level
+    :char('?') => :help
     :char(char) => :digit(try char.to_digit(10))
     else => none
   }

@@ -45,7 +45,9 @@ pub fn draw(edit frame: Frame, share: Share) {
 
 fn draw_loaf(edit frame: Frame, share: Share, index: Int, corner: (Int, Int), size: (Int, Int)) {
   (width, height) = size
-  var previous: Cut? = none, is_shaded = true
+
+  // Each row starts on the other shade, as in brickwork, so that the pieces can be counted.
+  var previous: Cut? = none, is_shaded = corner.1 / height % 2 == 0
   for cell in 0..width {
     cut = cut_at(share, speck_shown(share, index, cell, width))
     if cut != previous { is_shaded = not is_shaded }

@@ -7,8 +7,9 @@ fn picture(share: Share, size: (Int, Int)) -> Text {
 }
 
 test "twenty quarters use up five loaves of the nine" {
-  rows = picture(share_of(9, 20, [4]), (8, 9)).lines().map(row => "{row}")
-  expect rows == List<Text>.filled(5, "▆▆▅▅▆▆▅▅") + List<Text>.filled(4, "▇▇▇▇▇▇▇▇")
+  (even, odd, whole) = ("▆▆▅▅▆▆▅▅", "▅▅▆▆▅▅▆▆", "▇▇▇▇▇▇▇▇")
+  expect picture(share_of(9, 20, [4]), (8, 9)).lines()
+    == [even, odd, even, odd, even, whole, whole, whole, whole]
 }
 
 test "loaves that don't fit in one column are set side by side" {

@@ -9,6 +9,7 @@ import ./game { Game, Notice }
 import ./keys
 import ./levels
 import ./loaves
+import ./pages
 import ./picker
 import ./share { Share }
 import ./words
@@ -26,7 +27,11 @@ pub fn show(edit game: Game) {
       )
     } else {
       read_keys(edit game)
-      board(game, rows)
+      match game.page {
+        :welcome => pages.welcome()
+        :puzzle => board(game, rows)
+        :finale => pages.finale(game)
+      }
     }
   })
 }
@@ -66,7 +71,7 @@ fn board(game: Game, rows: Int) {
         ("Backspace", "take back"),
         ("H", "hint"),
         ("N", "next"),
-        ("Q", "quit"),
+        ("?", "help"),
       ])
     })
   })

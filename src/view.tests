@@ -7,8 +7,15 @@ const backspace = "\x7f"
 
 type Player { game: Game, session: ui.Session }
 
-fn Player.new(size: (Int, Int) = (80, 24)) -> Player {
+fn Player.on_welcome_page(size: (Int, Int)) -> Player {
   Player { game: Game.new(), session: ui.Session.new(size) }
+}
+
+// Starts at the first puzzle.
+fn Player.new(size: (Int, Int) = (80, 24)) -> Player {
+  var player = Player.on_welcome_page(size)
+  player.game.act(:give)
+  player
 }
 
 fn Player.press(edit self, typed: Str) -> Frame {
@@ -109,6 +116,7 @@ test "a window that's too small says so, and the game waits" {
 test "a screen of any size can be drawn" (columns: u8, rows: u8) {
   var player = Player.new((Int(columns), Int(rows)))
   _ = player.press("3\r9\rh")
+  _ = player.press("?")
 }
 
 test "a win earns three stars, less one for each hint, but never none" {
@@ -158,4 +166,51 @@ test "the workers cheer only for a win, and keep moving" {
   first = player.press("4\r5\r").text()
   player.session.advance(cheering_beat)
   expect first.contains("Y  Y") and player.press("").text() != first
+}
+
+test "the game opens on the rules, which fit the smallest window" {
+  var player = Player.on_welcome_page((least_columns, least_rows))
+  rules = player.press("").text()
+  expect rules.contains("No size may be used twice") and not rules.contains("…")
+  expect player.press("\r").text().contains("is owed 9/20") and player.game.notice is none
+}
+
+test "? shows the rules again, and the share is still there afterwards" {
+  expect screen_after("4\r?").contains("No size may be used twice")
+  expect screen_after("4\r?\r").contains("still short by 1/5")
+}
+
+test "solving every level leads to the finale, once" {
+  var player = Player.new()
+  for level in 0..24 {
+    expect player.game.page == :puzzle and player.game.level == level
+    while player.game.share().standing() is not :won { _ = player.press("h\r") }
+    _ = player.press("n")
+  }
+
+  finale = player.press("").text()
+  expect finale.contains("Royal Scribe") and finale.contains("24 of 72 stars")
+  expect player.press("\rn").text().contains("Puzzle 1 of 24")
+}
+
+test "whatever is pressed, the screen says exactly what's missing" (actions: List<game.Action>) {
+  var player = Player.new()
+  for action in actions {
+    player.game.act(action)
+    if player.game.page is not :puzzle { continue }
+
+    // This works in ordinary fractions, and not in specks.
+    share = copy player.game.share()
+    var top = share.puzzle.loaves, bottom = share.puzzle.workers
+    for piece in share.pieces {
+      (top, bottom) = (top * piece - bottom, bottom * piece)
+      common = top.gcd(bottom)
+      (top, bottom) = (top / common, bottom / common)
+    }
+
+    screen = player.press("").text()
+    expect top >= 0 and screen.contains(" {top}/{bottom} of a loaf") == (top > 0)
+    expect screen.contains("You beat")
+      == (top == 0 and share.pieces.size < share.puzzle.greedy.size)
+  }
 }

@@ -1,6 +1,6 @@
 // Types into the built program, PROGRAM, on a terminal of its own, and checks what it draws.
 //
-// Keep this to starting, a key or two and quitting. Test whole screens with a ui.Session.
+// This plays only the first puzzle. Whole screens are tested in src/view.tests.
 import exec
 import net
 import settings
@@ -29,7 +29,13 @@ fn main() {
   :started(child) = exec.start(program, options) else panic("it didn't start")
   terminal = Exec.stream(child, :input) else panic("it has no terminal")
   var screen = tui.Pane.new(80, 24, 0)
+  wait_for(terminal, edit screen, "Press Enter to play")
+  terminal.add("\r".bytes)
   wait_for(terminal, edit screen, "1/3 + 1/9 + 1/180")
+  terminal.add("3\r9\r".bytes)
+  wait_for(terminal, edit screen, "still short by 1/180")
+  terminal.add("r4\rh\r".bytes)
+  wait_for(terminal, edit screen, "You beat the greedy method")
   terminal.add("q".bytes)
 
   // Read to the end, since it can't end while the terminal's buffer is full.
