@@ -32,7 +32,11 @@ pub fn Round.give(edit self, piece: Piece) {
   if @share.standing() is :won and not @is_solved() { @stars = @stars_on_offer }
 }
 
-pub fn Round.take_back(edit self, piece: Piece) { @share.take_back(piece) }
+pub fn Round.take_back(edit self, piece: Piece) {
+  proved require @share.pieces.has(piece)
+
+  @share.take_back(piece)
+}
 
 pub fn Round.start_over(edit self) { @share = Share.new(@share.puzzle) }
 

@@ -41,7 +41,7 @@ pub fn Share.give(edit self, piece: Piece) {
 }
 
 pub fn Share.take_back(edit self, piece: Piece) {
-  require @pieces.has(piece)
+  proved require @pieces.has(piece)
   claim every other: Piece {
     @pieces.has(other) == (other != piece and (old @pieces).has(other))
   }
