@@ -19,7 +19,7 @@ pub type Action =
   | previous_level
   | help
 
-pub type Page = welcome | puzzle | finale
+pub type Page = welcome | puzzle | finale | leaving
 
 // The answer to the player's last key.
 pub type Notice = refused(Piece, Refusal) | hinted(Hint) | took_back(Piece) | nothing_to_take_back
@@ -69,6 +69,14 @@ pub fn Game.act(edit self, action: Action) {
     :previous_level => @go_to(@level - 1)
     :help => @page = :welcome
   }
+}
+
+// Returns whether to quit now. Q is beside the digits and stars aren't saved, so a player who has
+// some is asked first.
+pub fn Game.ask_to_quit(edit self) -> Bool {
+  if @stars() == 0 or @page is :finale | :leaving { return true }
+  @page = :leaving
+  false
 }
 
 fn Game.go_on(edit self) {

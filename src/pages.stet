@@ -51,6 +51,13 @@ pub fn finale(game: Game) {
   })
 }
 
+pub fn leaving(game: Game) {
+  page("LEAVING ALREADY?", "Press Q again to quit, or Enter to keep playing.", () => {
+    stars = game.stars().with_noun("star", "stars")
+    ui.label("Your {stars} won't be kept for next time.", align: :center)
+  })
+}
+
 fn page(title: Str, prompt: Str, body: fn()) {
   ui.row(height: :fill, () => {
     ui.spacer()

@@ -19,22 +19,26 @@ const least_rows = 20
 const cheering_beat = 120ms
 
 pub fn show(edit game: Game) {
-  if ui.is_pressed(:char('q')) or ui.is_pressed(:char('Q')) { ui.quit() }
   ui.with_size((columns, rows) => {
     if columns < least_columns or rows < least_rows {
       ui.text(
         "Please make the window at least {least_columns} by {least_rows}, or press Q to quit."
       )
+      if is_quit_pressed() { ui.quit() }
     } else {
+      if is_quit_pressed() and game.ask_to_quit() { ui.quit() }
       read_keys(edit game)
       match game.page {
         :welcome => pages.welcome()
         :puzzle => board(game, rows)
         :finale => pages.finale(game)
+        :leaving => pages.leaving(game)
       }
     }
   })
 }
+
+fn is_quit_pressed() -> Bool { ui.is_pressed(:char('q')) or ui.is_pressed(:char('Q')) }
 
 fn read_keys(edit game: Game) {
   ui.intercept_keys(event => {

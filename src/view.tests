@@ -99,6 +99,20 @@ test "Q quits" {
   expect player.session.has_quit()
 }
 
+test "Q asks first if there are stars to lose" {
+  var player = Player.new()
+  expect player.press("4\r5\rq").text().contains("Your 3 stars won't be kept")
+  expect player.press("\r").text().contains("You beat") and not player.session.has_quit()
+  _ = player.press("qq")
+  expect player.session.has_quit()
+}
+
+test "Q quits in a window that's too small" {
+  var player = Player.new((20, 5))
+  _ = player.press("q")
+  expect player.session.has_quit()
+}
+
 test "the picker marks the sizes that are used, and highlights the selected one" {
   var player = Player.new()
   frame = player.press("5\r17")

@@ -37,6 +37,8 @@ fn main() {
   terminal.add("r4\rh\r".bytes)
   wait_for(terminal, edit screen, "You beat the greedy method")
   terminal.add("q".bytes)
+  wait_for(terminal, edit screen, "Press Q again")
+  terminal.add("q".bytes)
 
   // Read to the end, since it can't end while the terminal's buffer is full.
   while tasks.limit_waits(10s, () => terminal.next()) is not none {}
