@@ -14,3 +14,18 @@
 5. A piece that a hint suggests leads to a win, together with all the pieces that I've cut.
 6. A hint tells me to take a piece back only when I can't win otherwise.
 7. The greedy answer that I'm up against is the real one.
+
+## Other rules
+- A piece that's too big for what's left is refused, and the screen says by how much.
+- A share may have any number of pieces. One that's exact but no shorter than greedy's earns nothing.
+- Any share that beats the greedy method wins, whether or not it's the shortest.
+- When a piece must go back, the hint names the earliest one after which no win was possible.
+- A hint selects its piece, so Enter or Backspace follows it.
+- A win earns at least one star. A hint that was already given in that puzzle is free, and taking
+  pieces back doesn't refund one. A puzzle's stars are fixed by its first win.
+- Each puzzle keeps its pieces while the player visits others. The first puzzle follows the last.
+- The rank rises at 3, 8, 16 and 24 puzzles solved. Once all are solved, the next N shows the finale.
+- Q asks for a second Q if the player has stars, except on the finale.
+- In a window smaller than 76 by 20, the game asks for more room and takes no key but Q.
+- The loaves are drawn as if cut end to end, so a piece may run from one loaf into the next. The
+  pictures are to scale only to the nearest cell, and what's missing always gets at least one.
