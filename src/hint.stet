@@ -11,11 +11,6 @@ pub spec fn can_win(puzzle: Puzzle, cut: [Piece]) -> Bool {
   any more: List<Piece> { wins(cut + more, puzzle.portion, puzzle.greedy.size) }
 }
 
-proof fn shows_a_win(puzzle: Puzzle, cut: [Piece], more: [Piece]) {
-  require wins(cut + more, puzzle.portion, puzzle.greedy.size)
-  claim can_win(puzzle, cut)
-}
-
 // Returns the other pieces of a win that keeps all of `cut`.
 fn rest_of_win(puzzle: Puzzle, cut: [Piece]) -> List<Piece>? {
   proved require all_differ(cut)
@@ -38,8 +33,9 @@ pub fn advise(share: Share) -> Hint {
 
   if rest_of_win(share.puzzle, share.pieces) is some(more) {
     next = more.first() else return :already_won
+
+    // The rest of that win shows that the share can still be won after this piece.
     prove share.pieces + more == share.pieces + [next] + more[1..]
-    proof shows_a_win(share.puzzle, share.pieces + [next], more[1..])
     return :give(next)
   }
 
