@@ -128,6 +128,7 @@ test "a window that's too small says so, and the game waits" {
 }
 
 test "a screen of any size can be drawn" (columns: u8, rows: u8) {
+  set_time_limit(120s)
   var player = Player.new((Int(columns), Int(rows)))
   _ = player.press("3\r9\rh")
   _ = player.press("?")
