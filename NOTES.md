@@ -25,7 +25,8 @@
   pieces back doesn't refund one. A puzzle's stars are fixed by its first win.
 - Each puzzle keeps its pieces while the player visits others. The first puzzle follows the last.
 - The rank rises at 3, 8, 16 and 24 puzzles solved. Once all are solved, the next N shows the finale.
-- Q asks for a second Q if the player has stars, except on the finale.
-- In a window smaller than 76 by 20, the game asks for more room and takes no key but Q.
+- Q asks for a second Q if the player has stars, in a window of any size, except on the finale.
+- In a window smaller than 76 by 20, the game asks for more room and takes no key but Q. To keep
+  playing after a first Q there, the player makes the window bigger.
 - The loaves are drawn as if cut end to end, so a piece may run from one loaf into the next. The
   pictures are to scale only to the nearest cell, and what's missing always gets at least one.

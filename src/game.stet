@@ -74,6 +74,9 @@ pub fn Game.act(edit self, action: Action) {
 // Returns whether to quit now. Q is beside the digits and stars aren't saved, so a player who has
 // some is asked first.
 pub fn Game.ask_to_quit(edit self) -> Bool {
+  claim result == (old @page is :finale | :leaving or old @rounds.all(played => played.stars == 0))
+  claim if not result { @page is :leaving }
+
   if @stars() == 0 or @page is :finale | :leaving { return true }
   @page = :leaving
   false

@@ -19,23 +19,31 @@ const least_rows = 20
 const cheering_beat = 120ms
 
 pub fn show(edit game: Game) {
+  // Stars are never thrown away without the game's say, whatever size the window is.
+  claim before ui.quit() { last Game.ask_to_quit returned true }
+
+  if is_quit_pressed() and game.ask_to_quit() { ui.quit() }
   ui.with_size((columns, rows) => {
-    if columns < least_columns or rows < least_rows {
-      ui.text(
-        "Please make the window at least {least_columns} by {least_rows}, or press Q to quit."
-      )
-      if is_quit_pressed() { ui.quit() }
-    } else {
-      if is_quit_pressed() and game.ask_to_quit() { ui.quit() }
-      read_keys(edit game)
-      match game.page {
-        :welcome => pages.welcome()
-        :puzzle => board(game, rows)
-        :finale => pages.finale(game)
-        :leaving => pages.leaving(game)
-      }
+    if columns < least_columns or rows < least_rows { return ask_for_room(game) }
+    read_keys(edit game)
+    match game.page {
+      :welcome => pages.welcome()
+      :puzzle => board(game, rows)
+      :finale => pages.finale(game)
+      :leaving => pages.leaving(game)
     }
   })
+}
+
+// The question about quitting comes first, since a tiny window may show only a few words.
+fn ask_for_room(game: Game) {
+  enlarge = "make the window at least {least_columns} by {least_rows}"
+  if game.page is :leaving {
+    stars = game.stars().with_noun("star", "stars")
+    ui.text("Press Q again to quit and lose your {stars}, or {enlarge}.")
+  } else {
+    ui.text("Please {enlarge}, or press Q to quit.")
+  }
 }
 
 fn is_quit_pressed() -> Bool { ui.is_pressed(:char('q')) or ui.is_pressed(:char('Q')) }

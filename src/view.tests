@@ -113,6 +113,27 @@ test "Q quits in a window that's too small" {
   expect player.session.has_quit()
 }
 
+test "Q asks first in a window that's too small, if there are stars to lose" {
+  var player = Player.new()
+  _ = player.press("4\r5\r")
+  player.session.resize(each((40, 10), (75, 24), (80, 19), (20, 5)))
+  expect player.press(each("q", "Q")).text().contains("Press Q again")
+  expect not player.session.has_quit()
+  _ = player.press("q")
+  expect player.session.has_quit()
+}
+
+test "a player who was asked in a small window can make it bigger and keep playing" {
+  var player = Player.new()
+  _ = player.press("4\r5\r")
+  player.session.resize((40, 10))
+  expect player.press("q").text().words().list().join(" ")
+    == "Press Q again to quit and lose your 3 stars, or make the window at least 76 by 20."
+  player.session.resize((80, 24))
+  expect player.press("").text().contains("LEAVING ALREADY?")
+  expect player.press("\r").text().contains("Solved ★★★") and not player.session.has_quit()
+}
+
 test "the picker marks the sizes that are used, and highlights the selected one" {
   var player = Player.new()
   frame = player.press("5\r17")

@@ -37,7 +37,15 @@ fn main() {
   terminal.add("r4\rh\r".bytes)
   wait_for(terminal, edit screen, "You beat the greedy method")
   terminal.add("q".bytes)
-  wait_for(terminal, edit screen, "Press Q again")
+  wait_for(terminal, edit screen, "Press Q again to quit, or Enter")
+  terminal.add("\r".bytes)
+  wait_for(terminal, edit screen, "You beat the greedy method")
+
+  // It asks in a window that's too small to play in, too.
+  if Exec.resize(terminal, 10, 40) is not :done { panic("it couldn't be resized") }
+  wait_for(terminal, edit screen, "Please make the window")
+  terminal.add("q".bytes)
+  wait_for(terminal, edit screen, "Press Q again to quit and lose")
   terminal.add("q".bytes)
 
   // Read to the end, since it can't end while the terminal's buffer is full.
