@@ -1,5 +1,5 @@
 // Advice from the pieces that are already cut.
-import ./bread { Piece, all_differ, specks }
+import ./bread { Piece, all_differ, specks, weight }
 import ./puzzle { Puzzle, wins }
 import ./search
 import ./share { Share }
@@ -11,11 +11,20 @@ pub spec fn can_win(puzzle: Puzzle, cut: [Piece]) -> Bool {
   any more: List<Piece> { wins(cut + more, puzzle.portion, puzzle.greedy.size) }
 }
 
+// Whether `piece` is the one that spoiled `cut`: a win keeps all the pieces before it, and none
+// keeps it as well.
+pub spec fn is_to_blame(puzzle: Puzzle, cut: [Piece], piece: Piece) -> Bool {
+  any at in 0..cut.size {
+    cut[at] == piece and can_win(puzzle, cut[..at]) and not can_win(puzzle, cut[..at + 1])
+  }
+}
+
 // Returns the other pieces of a win that keeps all of `cut`.
 fn rest_of_win(puzzle: Puzzle, cut: [Piece]) -> List<Piece>? {
-  proved require all_differ(cut)
+  proved require all_differ(cut), weight(cut) <= puzzle.portion
   claim if result is some(more) { wins(cut + more, puzzle.portion, puzzle.greedy.size) }
   claim if result is none { not can_win(puzzle, cut) }
+  claim never panics except ["deep recursion"]
 
   gap = puzzle.portion - cut.sum(piece => specks(piece))
   search.fill(gap, puzzle.greedy.size - 1 - cut.size, cut)
@@ -28,8 +37,14 @@ pub fn advise(share: Share) -> Hint {
     share.pieces.has(piece) and not can_win(share.puzzle, share.pieces)
   }
 
+  claim if result is :take_back(piece) { is_to_blame(share.puzzle, share.pieces, piece) }
+
   // A child who does as they're told is never refused.
   claim if result is :give(piece) { share.refusal(piece) is none }
+
+  // A hint always comes. The search recurses once for each size, so the stack is no worry.
+  claim terminates
+  claim never panics except ["deep recursion"]
 
   if rest_of_win(share.puzzle, share.pieces) is some(more) {
     next = more.first() else return :already_won
@@ -41,8 +56,11 @@ pub fn advise(share: Share) -> Hint {
 
   // Blame the first piece that spoiled the share, since the ones before it can all stay.
   for at, piece in share.pieces {
+    invariant can_win(share.puzzle, share.pieces[..at])
+
     if rest_of_win(share.puzzle, share.pieces[..at + 1]) is none { return :take_back(piece) }
   }
 
+  prove share.pieces[..share.pieces.size] == share.pieces
   panic("a share with no pieces can always be won")
 }
