@@ -22,6 +22,14 @@ pub spec fn weight(pieces: [Piece]) -> Int { pieces.sum(piece => loaf / piece) }
 
 pub spec fn all_differ(pieces: [Piece]) -> Bool { pieces.all_distinct(piece => piece) }
 
+// Whether `text` is a fraction that's exactly `amount` specks of a loaf.
+pub spec fn spells(text: [u8], amount: Int) -> Bool {
+  (before, some(after)) = text.cut('/') else return false
+  top = parsed_int(before) else return false
+  bottom = parsed_int(after) else return false
+  bottom > 0 and top * loaf == amount * bottom
+}
+
 // Returns the top and bottom of the fraction of a loaf that this amount is.
 fn lowest_terms(amount: Int) -> (Int, Int) {
   require amount > 0
@@ -32,6 +40,8 @@ fn lowest_terms(amount: Int) -> (Int, Int) {
 }
 
 pub fn fraction_text(amount: Int) -> Text {
+  claim spells(result, amount)
+
   (top, bottom) = lowest_terms(amount)
   "{top}/{bottom}"
 }
@@ -42,6 +52,14 @@ pub fn sum_text(denominators: [Int]) -> Text { denominators.map(parts => "1/{par
 expect fraction_text(specks(4) + specks(5)) == "9/20"
 expect fraction_text(1) == "1/5354228880"
 expect sum_text([4, 5]) == "1/4 + 1/5"
+
+test "a fraction is written in its lowest terms" (amount: u32) {
+  [top, bottom] = fraction_text(Int(amount) + 1).split('/').filter_map(part => part.to_int()) else {
+    panic("it isn't a fraction")
+  }
+
+  expect top.gcd(bottom) == 1
+}
 
 test "every piece is written as its own unit fraction" {
   piece = each(fewest_parts..=most_parts)

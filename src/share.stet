@@ -24,6 +24,15 @@ pub fn Share.new(take puzzle: Puzzle) -> Share {
 }
 
 pub fn Share.refusal(self, piece: Piece) -> Refusal? {
+  claim (result is some(:already_used)) == @pieces.has(piece)
+  claim (result is none)
+    == (not @pieces.has(piece) and weight(@pieces + [piece]) <= @puzzle.portion)
+
+  // A piece is too big by just what each worker would get beyond their portion.
+  claim if result is some(:too_big(excess)) {
+    excess > 0 and weight(@pieces + [piece]) == @puzzle.portion + excess
+  }
+
   if @pieces.has(piece) { return :already_used }
   if specks(piece) > @gap { return :too_big(specks(piece) - @gap) }
   none

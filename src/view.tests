@@ -56,6 +56,7 @@ test "a tie with the greedy method isn't a win" {
 test "a refusal says why, until the next key" {
   expect screen_after("5\r\r").contains("already used 1/5")
   expect screen_after("\r").contains("1/2 is too big by 1/20.")
+  expect screen_after("3\r9\r24\r").contains("1/24 is too big by 13/360.")
   expect not screen_after("\r{right}").contains("too big")
 }
 

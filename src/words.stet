@@ -1,5 +1,5 @@
 // What the game says to the player.
-import ./bread { fraction_text }
+import ./bread { fraction_text, spells, weight }
 import ./game { Notice }
 import ./levels { Level }
 import ./round { Round, Stars, most_stars }
@@ -31,7 +31,23 @@ pub fn task(level: Level) -> Text {
   "Share {puzzle.loaves} loaves among {puzzle.workers} {level.crew}, in fewer than {puzzle.greedy.size} pieces each."
 }
 
+// Whether `text` has a fraction that's exactly `amount`, between these words.
+spec fn states(text: [u8], before: [u8], amount: Int, after: [u8]) -> Bool {
+  text.size >= before.size + after.size
+    and text[..before.size] == before
+    and text[text.size - after.size..] == after
+    and spells(text[before.size..text.size - after.size], amount)
+}
+
 pub fn standing(share: Share) -> Text {
+  spec missing = share.puzzle.portion - weight(share.pieces)
+  claim if missing > 0 {
+    states(result, "Each worker is owed ", missing, " of a loaf.")
+      or states(result, "Each worker is still short by ", missing, " of a loaf.")
+  }
+
+  claim result.starts_with("You beat") == share.wins_with(share.pieces)
+
   count = share.pieces.size
   to_beat = share.puzzle.greedy.size
   match share.standing() {
@@ -43,6 +59,10 @@ pub fn standing(share: Share) -> Text {
 }
 
 pub fn notice(about: Notice) -> Text {
+  claim if about is :refused(piece, :too_big(excess)) {
+    states(result, "Not enough bread! 1/{piece} is too big by ", excess, ".")
+  }
+
   match about {
     :refused(piece, :already_used) => "You've already used 1/{piece}. No size may be used twice."
     :refused(piece, :too_big(excess)) =>
