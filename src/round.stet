@@ -17,8 +17,27 @@ pub type Round {
   hints_given: List<Hint> = [],
 }
   claim @stars_on_offer >= 1
+  // Each different hint has cost one star, and nothing else has.
+  claim @hints_given.all_distinct(advice => advice)
+  claim @stars_on_offer == max(most_stars - @hints_given.size, 1)
+  // No win goes unrewarded.
+  claim if @share.wins_with(@share.pieces) { @stars > 0 }
+  claim every method { follows(old self, self) }
 
-pub fn Round.new(take puzzle: Puzzle) -> Round { Round { share: Share.new(puzzle) } }
+// What any change to a round keeps to. It stays the same puzzle, no hint is refunded, and the stars
+// change only once, when the share first wins.
+pub spec fn follows(was: Round, now: Round) -> Bool {
+  is_first_win = was.stars == 0 and now.share.wins_with(now.share.pieces)
+  now.share.puzzle == was.share.puzzle
+    and was.hints_given.is_prefix_of(now.hints_given)
+    and now.stars == if is_first_win { was.stars_on_offer } else { was.stars }
+}
+
+pub fn Round.new(take puzzle: Puzzle) -> Round {
+  claim result.share.pieces.is_empty() and result.stars == 0 and result.stars_on_offer == most_stars
+
+  Round { share: Share.new(puzzle) }
+}
 
 pub fn Round.is_solved(self) -> Bool { @stars > 0 }
 
@@ -26,10 +45,11 @@ pub fn Round.give(edit self, piece: Piece) {
   // Stars come from a win and from nothing else, and they're never taken away.
   claim if old @stars > 0 { @stars == old @stars }
   claim if old @stars == 0 and succeeds { (@stars > 0) == @share.wins_with(@share.pieces) }
-  claim if fails { @stars == old @stars }
+  claim if fails { self == old self }
+  claim succeeds == ((old @share).refusal(piece) is none)
 
   @share.give(piece)
-  if @share.standing() is :won and not @is_solved() { @stars = @stars_on_offer }
+  if @share.standing() is :won and @stars == 0 { @stars = @stars_on_offer }
 }
 
 pub fn Round.take_back(edit self, piece: Piece) {
@@ -42,6 +62,10 @@ pub fn Round.start_over(edit self) { @share = Share.new(@share.puzzle) }
 
 // Each new hint costs a star, but a win always earns one.
 pub fn Round.ask_for_hint(edit self) -> Hint {
+  claim result == hint.advise(@share) and @share == old @share
+  claim @hints_given
+    == old @hints_given + if (old @hints_given).has(result) { [] } else { [result] }
+
   advice = hint.advise(@share)
   if not @hints_given.has(advice) {
     @hints_given.push(advice)

@@ -55,6 +55,8 @@ pub fn Share.take_back(edit self, piece: Piece) {
     @pieces.has(other) == (other != piece and (old @pieces).has(other))
   }
 
+  // The rest stay in order, which decides the piece that a hint blames.
+  claim @pieces == (old @pieces).filter(other => other != piece)
   claim @puzzle == old @puzzle
 
   at = @pieces.find(piece) else panic("the piece is in the share")
