@@ -2,7 +2,7 @@
 import ./bread { Piece }
 import ./hint { Hint }
 import ./levels
-import ./round { Round }
+import ./round { Round, follows }
 import ./share { Refusal, Share }
 
 pub type Digit = Int where 0 <= it <= 9
@@ -35,6 +35,16 @@ pub type Game {
   tens: Digit? = none,
   has_seen_finale: Bool = false,
 } where level < rounds.size
+  // The screen takes the task from the level and the share from the round, so they have to agree.
+  claim @rounds.size == levels.all.size
+  claim every at, played in @rounds { played.share.puzzle == levels.all[at].puzzle }
+
+  // A key changes no puzzle but the one on the screen, and takes away no stars.
+  claim every method {
+    every at, was in (old self).rounds {
+      follows(was, @rounds[at]) and (at == old @level or @rounds[at] == was)
+    }
+  }
 
 pub fn Game.new() -> Game {
   Game { rounds: levels.all.map(level => Round.new(level.puzzle)) }
@@ -49,6 +59,30 @@ pub fn Game.stars(self) -> Int { @rounds.sum(played => played.stars) }
 pub fn Game.solved_count(self) -> Int { @rounds.count(played => played.is_solved()) }
 
 pub fn Game.act(edit self, action: Action) {
+  spec is_playing = (old @page) is :puzzle
+  spec cut = (old self).share().pieces
+  claim if not is_playing { self == Game { ..old self, page: :puzzle } }
+  claim if action is not :give {
+    every at, was in old @rounds { @rounds[at].stars == was.stars }
+  }
+
+  claim if action is not :next_level | :previous_level { @level == old @level }
+  claim if action is not :give | :take_back | :start_over | :hint { @rounds == old @rounds }
+
+  // What each key does to the share on the screen.
+  claim if is_playing and action is :give {
+    is_accepted = (old self).share().refusal(old @selected) is none
+    @share().pieces == if is_accepted { cut + [old @selected] } else { cut }
+  }
+
+  claim if is_playing and action is :take_back and not cut.is_empty() {
+    piece = if cut.has(old @selected) { old @selected } else { cut[cut.size - 1] }
+    @share().pieces == cut.filter(other => other != piece) and @notice == :took_back(piece)
+  }
+
+  claim if is_playing and action is :start_over { @share().pieces.is_empty() }
+  claim if action is :hint { @share().pieces == cut }
+
   // A key that closes a page does nothing else, since the player couldn't see the puzzle.
   if @page is not :puzzle {
     @page = :puzzle
