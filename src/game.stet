@@ -1,6 +1,6 @@
 // The state of the game, and what the player can do to it. This knows nothing about the screen.
-import ./bread { Piece }
-import ./hint { Hint }
+import ./bread { Piece, weight }
+import ./hint { Hint, is_sound }
 import ./levels
 import ./round { Round, follows }
 import ./share { Refusal, Share }
@@ -24,6 +24,17 @@ pub type Page = welcome | puzzle | finale | leaving
 // The answer to the player's last key.
 pub type Notice = refused(Piece, Refusal) | hinted(Hint) | took_back(Piece) | nothing_to_take_back
 
+spec fn is_true_of(notice: Notice, share: Share) -> Bool {
+  match notice {
+    :hinted(advice) => is_sound(advice, share)
+    :refused(piece, :already_used) => share.pieces.has(piece)
+    :refused(piece, :too_big(excess)) =>
+      excess > 0 and weight(share.pieces + [piece]) == share.puzzle.portion + excess
+    :took_back(piece) => not share.pieces.has(piece)
+    :nothing_to_take_back => share.pieces.is_empty()
+  }
+}
+
 pub type Game {
   // There's one for each level.
   pub readonly rounds: List<Round>,
@@ -38,6 +49,10 @@ pub type Game {
   // The screen takes the task from the level and the share from the round, so they have to agree.
   claim @rounds.size == levels.all.size
   claim every at, played in @rounds { played.share.puzzle == levels.all[at].puzzle }
+
+  // A notice never outlives the share that it's about, and a hint's piece stays selected.
+  claim if @notice is some(shown) { is_true_of(shown, @rounds[@level].share) }
+  claim if @notice is some(:hinted(:give(piece) | :take_back(piece))) { @selected == piece }
 
   // A key changes no puzzle but the one on the screen, and takes away no stars.
   claim every method {
@@ -73,6 +88,7 @@ pub fn Game.act(edit self, action: Action) {
   claim if is_playing and action is :give {
     is_accepted = (old self).share().refusal(old @selected) is none
     @share().pieces == if is_accepted { cut + [old @selected] } else { cut }
+      and (is_accepted or @notice is some(:refused(piece, _)) and piece == old @selected)
   }
 
   claim if is_playing and action is :take_back and not cut.is_empty() {
@@ -81,7 +97,13 @@ pub fn Game.act(edit self, action: Action) {
   }
 
   claim if is_playing and action is :start_over { @share().pieces.is_empty() }
-  claim if action is :hint { @share().pieces == cut }
+  claim if is_playing and action is :hint {
+    @share().pieces == cut and @notice == :hinted(hint.advise(@share()))
+  }
+
+  // Every key is answered.
+  claim terminates
+  claim never panics except ["deep recursion"]
 
   // A key that closes a page does nothing else, since the player couldn't see the puzzle.
   if @page is not :puzzle {
@@ -117,6 +139,8 @@ pub fn Game.ask_to_quit(edit self) -> Bool {
 }
 
 fn Game.go_on(edit self) {
+  proved require @notice is none
+
   if @has_seen_finale or @solved_count() < @rounds.size { return @go_to(@level + 1) }
   @page = :finale
   @has_seen_finale = true
@@ -124,12 +148,16 @@ fn Game.go_on(edit self) {
 
 // The first level follows the last.
 fn Game.go_to(edit self, level: Int) {
+  proved require @notice is none
+
   @level = level.floor_mod(@rounds.size)
   @selected = bread.fewest_parts
 }
 
 // Each digit picks a size at once, so 2 picks 1/2, and a 4 straight after it picks 1/24.
 fn Game.type_digit(edit self, tens: Digit?, digit: Digit) {
+  proved require @notice is none
+
   if tens is some(first) and Piece.of(first * 10 + digit) is some(piece) {
     @selected = piece
     return
@@ -140,11 +168,15 @@ fn Game.type_digit(edit self, tens: Digit?, digit: Digit) {
 }
 
 fn Game.give(edit self) {
+  proved require @notice is none
+
   @rounds[@level].give(@selected) catch reason { @notice = :refused(@selected, reason) }
 }
 
 // Takes back the selected size if it's in the share, and otherwise the latest piece.
 fn Game.take_back(edit self) {
+  proved require @notice is none
+
   if not @share().pieces.has(@selected) {
     @selected = @share().pieces.last() else {
       @notice = :nothing_to_take_back

@@ -19,6 +19,16 @@ pub spec fn is_to_blame(puzzle: Puzzle, cut: [Piece], piece: Piece) -> Bool {
   }
 }
 
+// Whether this is good advice for this share.
+pub spec fn is_sound(advice: Hint, share: Share) -> Bool {
+  match advice {
+    :give(piece) => can_win(share.puzzle, share.pieces + [piece])
+    :take_back(piece) =>
+      not can_win(share.puzzle, share.pieces) and is_to_blame(share.puzzle, share.pieces, piece)
+    :already_won => share.wins_with(share.pieces)
+  }
+}
+
 // Returns the other pieces of a win that keeps all of `cut`.
 fn rest_of_win(puzzle: Puzzle, cut: [Piece]) -> List<Piece>? {
   proved require all_differ(cut), weight(cut) <= puzzle.portion
@@ -32,12 +42,7 @@ fn rest_of_win(puzzle: Puzzle, cut: [Piece]) -> List<Piece>? {
 
 pub fn advise(share: Share) -> Hint {
   claim (result is :already_won) == share.wins_with(share.pieces)
-  claim if result is :give(piece) { can_win(share.puzzle, share.pieces + [piece]) }
-  claim if result is :take_back(piece) {
-    share.pieces.has(piece) and not can_win(share.puzzle, share.pieces)
-  }
-
-  claim if result is :take_back(piece) { is_to_blame(share.puzzle, share.pieces, piece) }
+  claim is_sound(result, share)
 
   // A child who does as they're told is never refused.
   claim if result is :give(piece) { share.refusal(piece) is none }
