@@ -1,5 +1,6 @@
 // These tests play the game by its keys, with no terminal.
 import extra/tui { Frame }
+import ./plain_math
 
 const left = "\x1b[D"
 const right = "\x1b[C"
@@ -33,6 +34,30 @@ fn game_after(typed: Str) -> Game {
 fn screen_after(typed: Str) -> Text {
   var player = Player.new()
   player.press(typed).text()
+}
+
+// The rows of the screen, with one space between words.
+fn rows_of(frame: Frame) -> List<Text> {
+  frame.text().lines().map(line => line.words().list().join(" "))
+}
+
+test "every puzzle shows its own task, and the whole of the greedy answer" {
+  at = each(0..24)
+  level = levels.all[at]
+  (loaf_count, crew_size) = (level.puzzle.loaves, level.puzzle.workers)
+  greedy = plain_math.greedy(loaf_count, crew_size)
+
+  var player = Player.new(each((76, 20), (120, 40)))
+  rows = rows_of(player.press("n".repeat(at)))
+  expect rows.has(
+    "Share {loaf_count} loaves among {crew_size} {level.crew}, in fewer than {greedy.size} pieces each."
+  )
+  sum = greedy.map(size => "1/{size}").join(" + ")
+  expect rows.has("Greedy method: {sum} {greedy.size} pieces")
+
+  // The greedy bar is the row under that one, and has an edge for each piece.
+  title_row = rows.find_where(row => row.starts_with("Greedy method:")) else panic("it's missing")
+  expect rows[title_row + 1].count("▏") == greedy.size
 }
 
 test "the screen shows what's owed, and the greedy answer" {
