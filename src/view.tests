@@ -1,5 +1,6 @@
 // These tests play the game by its keys, with no terminal.
 import extra/tui { Frame }
+import ./plain_game { Model }
 import ./plain_math
 
 const left = "\x1b[D"
@@ -274,5 +275,91 @@ test "whatever is pressed, the screen says exactly what's missing" (actions: Lis
     expect top >= 0 and screen.contains(" {top}/{bottom} of a loaf") == (top > 0)
     expect screen.contains("You beat")
       == (top == 0 and share.pieces.size < share.puzzle.greedy.size)
+  }
+}
+
+// The game in its smallest window, beside the plain model. They're compared after every key.
+type Pair { player: Player = Player.new((76, 20)), model: Model = Model.new() }
+
+fn Pair.press(edit self, typed: Str) {
+  for key in typed.chars {
+    if @model.has_quit { return }
+    frame = @player.press(if key == '<' { left } else if key == '>' { right } else { "{key}" })
+    @model.press(key, suggested: @player.game.selected)
+    expect @player.session.has_quit() == @model.has_quit
+    if not @model.has_quit { expect_agreement(frame, @model) }
+  }
+}
+
+fn expect_agreement(frame: Frame, model: Model) {
+  wanted = model.rows()
+  expect rows_of(frame).filter(row => row != "" and wanted.has(row))
+    == wanted.filter(row => row != "")
+  if model.page is not :puzzle { return }
+
+  // These rows are counted from the bottom, above the line of keys.
+  expect rows_of(frame)[frame.rows - 4] == wanted[3]
+  highlighted = frame.runs()[frame.rows - 2].filter(run => run.style.reverse)
+  expect highlighted.map(run => run.text).join("").trim() == "{model.selected}"
+}
+
+fn Pair.win(edit self) {
+  @press("r")
+  for size in @model.a_win() { @press("{size}\r") }
+}
+
+test "the rank and the stars are right at every step of a whole game" {
+  var pair = Pair {}
+  for level in 0..24 {
+    pair.press(["", "h", "h\rh", "24\r23\rhuhuh"][level % 4])
+    pair.win()
+    pair.press("hn")
+  }
+
+  expect pair.model.page is :finale
+  pair.press(each("q", "\rnnq\rqq"))
+  expect pair.model.has_quit
+}
+
+test "R clears the puzzle on the screen, and no other" {
+  var pair = Pair {}
+  pair.press("4\rn7\rn8\rprpnn")
+  expect pair.player.game.rounds[..3].map(played => played.share.pieces) == [[4], [], [8]]
+}
+
+test "the size that's named is the one that went back" {
+  expect screen_after("5\r6\r12\r6u").contains("You took back 1/6.")
+  expect screen_after("5\r6\r12\r9u").contains("You took back 1/12.")
+}
+
+test "a share of many small pieces still says exactly what's missing" {
+  var pair = Pair {}
+  pair.press("p")
+  for size in reverse 2..=24 { pair.press("{size}\r") }
+  expect pair.model.pieces().size == 15
+}
+
+const every_key = "<>\r urhnp?q0123456789"
+
+// Single keys seldom get far, so some moves are several of them.
+type Move = key(u8) | hand_out(bread.Piece) | take_back(bread.Piece) | obey_hint | win | next
+type Moves = List<Move> where it.size <= 25
+
+test "whatever is played, the screen agrees with the plain model" (start: u8, moves: Moves) {
+  set_time_limit(120s)
+  var pair = Pair {}
+  pair.press(if start % 24 < 12 { "n".repeat(start % 24) } else { "p".repeat(24 - start % 24) })
+  for move in moves {
+    match move {
+      :key(choice) => pair.press("{Char(every_key[choice % every_key.size])}")
+      :hand_out(size) => pair.press("{size}\r")
+      :take_back(size) => pair.press("{size}u")
+      :obey_hint => {
+        pair.press("h")
+        pair.press(if pair.model.pieces().has(pair.model.selected) { "u" } else { "\r" })
+      }
+      :win => pair.win()
+      :next => pair.press("n")
+    }
   }
 }

@@ -1,0 +1,195 @@
+// A plain model of the whole game, written from README.md and NOTES.md. It says which rows the
+// screen should have after any keys. All that it takes from the game is the list of levels.
+import ./levels
+import ./plain_math
+
+data Answers { greedy: List<Int>, wins: List<List<Int>> }
+
+const answers: List<Answers> = levels.all.map(level => Answers {
+  greedy: plain_math.greedy(level.puzzle.loaves, level.puzzle.workers),
+  wins: plain_math.wins(level.puzzle.loaves, level.puzzle.workers),
+})
+
+data Progress { pieces: List<Int> = [], stars: Int = 0, hints: Set<Text> = Set() }
+pub type Page = rules | puzzle | finale | question
+
+pub type Model {
+  pub readonly page: Page = :puzzle,
+  pub readonly selected: Int = 2,
+  pub readonly has_quit: Bool = false,
+  level: Int = 0,
+  progress: List<Progress> = List.filled(24, Progress {}),
+  notice: Text = "",
+  // The last key, if it was a digit that began a number.
+  typed: Text = "",
+  has_seen_finale: Bool = false,
+}
+
+pub fn Model.new() -> Model { Model {} }
+
+pub fn Model.pieces(self) -> List<Int> { @progress[@level].pieces }
+
+pub fn Model.a_win(self) -> List<Int> { answers[@level].wins[0] }
+
+// The arrows are '<' and '>'. Where several pieces lead to a win, a hint may suggest any of them,
+// so `suggested` is the one that the game chose. The model only goes along with a good one.
+pub fn Model.press(edit self, key: Char, suggested: Int) {
+  earlier = replace(edit @typed, "")
+  if key == 'q' {
+    @has_quit = @stars() == 0 or @page is :finale | :question
+    @page = :question
+    return
+  }
+
+  if replace(edit @page, :puzzle) is not :puzzle { return }
+  @notice = ""
+  match key {
+    '<' => @selected = max(@selected - 1, 2)
+    '>' => @selected = min(@selected + 1, 24)
+    '\r' | ' ' => @hand_out()
+    'u' => @take_back()
+    'r' => @progress[@level].pieces = []
+    'h' => @hint(suggested)
+    'n' if @solved() == 24 and not @has_seen_finale => (@page, @has_seen_finale) = (:finale, true)
+    'n' => (@level, @selected) = ((@level + 1) % 24, 2)
+    'p' => (@level, @selected) = ((@level + 23) % 24, 2)
+    '?' => @page = :rules
+    else => @type_digit(earlier, "{key}")
+  }
+}
+
+fn Model.type_digit(edit self, earlier: Str, digit: Str) {
+  if earlier != "" and size_named("{earlier}{digit}") is some(size) {
+    @selected = size
+  } else {
+    @selected = size_named(if digit == "1" { "10" } else { digit }) else @selected
+    @typed = digit
+  }
+}
+
+fn size_named(number: Str) -> Int? {
+  size = try number.to_int()
+  if 2 <= size <= 24 { size } else { none }
+}
+
+fn Model.hand_out(edit self) {
+  (top, bottom) = @left_after(@pieces() + [@selected])
+  if @pieces().has(@selected) {
+    @notice = "You've already used 1/{@selected}. No size may be used twice."
+  } else if top < 0 {
+    @notice = "Not enough bread! 1/{@selected} is too big by {-top}/{bottom}."
+  } else {
+    @progress[@level].pieces.push(@selected)
+    if @is_won() and @progress[@level].stars == 0 { @progress[@level].stars = @worth() }
+  }
+}
+
+fn Model.take_back(edit self) {
+  pieces = @pieces()
+  if pieces.is_empty() {
+    @notice = "There's nothing to take back."
+    return
+  }
+
+  if not pieces.has(@selected) { @selected = pieces[pieces.size - 1] }
+  @progress[@level].pieces = pieces.filter(size => size != @selected)
+  @notice = "You took back 1/{@selected}."
+}
+
+fn Model.hint(edit self, suggested: Int) {
+  pieces = @pieces()
+  if @is_won() {
+    @notice = "You don't need a hint. You've already won!"
+  } else if @can_win(pieces) {
+    expect not pieces.has(suggested) and @can_win(pieces + [suggested])
+    @selected = suggested
+    @notice = "Hint: hand out 1/{@selected}. Press Enter to do it."
+  } else {
+    var good = 0
+    while @can_win(pieces[..good + 1]) { good += 1 }
+    @selected = pieces[good]
+    @notice = "Hint: you can't win from here. 1/{@selected} must go back, so press Backspace."
+  }
+
+  _ = @progress[@level].hints.add(@notice)
+}
+
+fn Model.can_win(self, pieces: [Int]) -> Bool {
+  answers[@level].wins.any(win => pieces.all(size => win.has(size)))
+}
+
+fn Model.is_won(self) -> Bool { answers[@level].wins.has(@pieces().sorted()) }
+
+// What each worker would still be owed, in lowest terms. It's negative if there isn't enough bread.
+fn Model.left_after(self, pieces: [Int]) -> (Int, Int) {
+  var top = levels.all[@level].puzzle.loaves, bottom = levels.all[@level].puzzle.workers
+  for size in pieces {
+    (top, bottom) = (top * size - bottom, bottom * size)
+    common = top.gcd(bottom)
+    (top, bottom) = (top / common, bottom / common)
+  }
+
+  (top, bottom)
+}
+
+fn Model.worth(self) -> Int { max(3 - @progress[@level].hints.size, 1) }
+
+fn Model.stars(self) -> Int { @progress.sum(played => played.stars) }
+
+fn Model.solved(self) -> Int { @progress.count(played => played.stars > 0) }
+
+fn Model.rank(self) -> Text {
+  rises = [3, 8, 16, 24].count(needed => @solved() >= needed)
+  ["Pupil", "Apprentice", "Scribe", "Chief Scribe", "Royal Scribe"][rises]
+}
+
+// Rows that the screen has to have, in this order, with one space between words.
+pub fn Model.rows(self) -> List<Text> {
+  match @page {
+    :rules => ["LOAVES FOR THE WORKERS"]
+    :finale => ["Pharaoh names you Royal Scribe!", "You earned {@stars()} of 72 stars."]
+    :question => ["Your {@stars().with_noun("star", "stars")} won't be kept for next time."]
+    :puzzle => [@header(), @share_row(), @standing(), @notice, @ticks(), sizes_row]
+  }
+}
+
+const sizes_row = "2 3 4 5 6 7 8 9 10 11 12 13 14 15 16 17 18 19 20 21 22 23 24"
+
+fn Model.ticks(self) -> Text {
+  List.filled_by(23, at => if @pieces().has(at + 2) { "✓" } else { "1" }).join(" ")
+}
+
+fn Model.header(self) -> Text {
+  score = match @progress[@level].stars {
+    0 => "Worth {@worth().with_noun("star", "stars")}"
+    1 => "Solved ★☆☆"
+    2 => "Solved ★★☆"
+    else => "Solved ★★★"
+  }
+
+  "{levels.all[@level].place} · Puzzle {@level + 1} of 24 · {score} {@rank()} · ★ {@stars()}"
+}
+
+// This is for the smallest window, where a long sum is cut off.
+fn Model.share_row(self) -> Text {
+  count = @pieces().size.with_noun("piece", "pieces")
+  sum = @pieces().map(size => "1/{size}").join(" + ")
+  room = 56 - count.size
+  shown = if sum.size <= room { sum } else { "{sum[..room - 1]}…" }
+  "Your share: {shown} {count}".words().list().join(" ")
+}
+
+fn Model.standing(self) -> Text {
+  (count, to_beat) = (@pieces().size, answers[@level].greedy.size)
+  (top, bottom) = @left_after(@pieces())
+  if count == 0 { return "Each worker is owed {top}/{bottom} of a loaf." }
+  if top > 0 {
+    return "Each worker is still short by {top}/{bottom} of a loaf."
+  }
+
+  if @is_won() {
+    "You beat the greedy method: {count} pieces instead of {to_beat}! Press N to go on."
+  } else {
+    "A fair share, but it took {count} pieces. You need fewer than {to_beat}."
+  }
+}
