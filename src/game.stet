@@ -135,6 +135,7 @@ pub fn Game.ask_to_quit(edit self) -> Bool {
 
   if @stars() == 0 or @page is :finale | :leaving { return true }
   @page = :leaving
+  @tens = none
   false
 }
 

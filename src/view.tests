@@ -332,6 +332,12 @@ test "the size that's named is the one that went back" {
   expect screen_after("5\r6\r12\r9u").contains("You took back 1/12.")
 }
 
+test "a digit from before the question about quitting doesn't join one after it" {
+  var pair = Pair {}
+  pair.press("4\r5\r1q\r2")
+  expect pair.player.game.selected == 2
+}
+
 test "a share of many small pieces still says exactly what's missing" {
   var pair = Pair {}
   pair.press("p")
