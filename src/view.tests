@@ -114,6 +114,20 @@ test "Backspace takes back the selected size, or else the latest" {
 
 test "R takes back every piece" { expect game_after("5\r6\rr").share().pieces.is_empty() }
 
+test "capitals work as small letters do, and Delete as Backspace does" {
+  (key, same_as) =
+    each(("U", "u"), ("R", "r"), ("H", "h"), ("N", "n"), ("P", "p"), ("\x1b[3~", backspace))
+  expect game_after("5\r6\r{key}") == game_after("5\r6\r{same_as}")
+  expect game_after("5\r6\r{key}") != game_after("5\r6\r")
+}
+
+test "other keys do nothing" {
+  // A letter, Up, Tab, Ctrl-R, Alt-H and Alt-Q.
+  var player = Player.new()
+  _ = player.press("5\r6{each("x", "\x1b[A", "\t", "\x12", "\x1bh", "\x1bq")}")
+  expect player.game == game_after("5\r6") and not player.session.has_quit()
+}
+
 test "one key follows a hint" {
   expect screen_after("7\r5\rh").contains("1/7 must go back")
   expect screen_after("7\r5\rh{backspace}h").contains("hand out 1/4")
