@@ -182,6 +182,45 @@ test "the picker marks the sizes that are used, and highlights the selected one"
   expect frame.runs().any(row => row.any(run => run.style.reverse and run.text.trim() == "17"))
 }
 
+test "the picker dims just the sizes that are too big" {
+  var player = Player.new()
+  frame = player.press("5\r6\r")  // 1/12 is left.
+  dimmed = frame.runs()[frame.rows - 2].filter(run => run.style.dim)
+  expect dimmed.map(run => run.text).join(" ").words().list().join(" ") == "2 3 4 7 8 9 10 11"
+}
+
+fn whole_loaves(frame: Frame) -> Int {
+  rows_of(frame).sum(row => row.words().filter(word => word.starts_with("▇")).size)
+}
+
+test "every loaf and every worker is drawn, and a win leaves no bread" {
+  at = each(0..24)
+  puzzle = levels.all[at].puzzle
+  var player = Player.new(each((76, 20), (120, 40)))
+  frame = player.press("n".repeat(at))
+  expect whole_loaves(frame) == puzzle.loaves
+  expect frame.text().count("Λ") == puzzle.workers
+
+  while player.game.share().standing() is not :won { _ = player.press("h\r") }
+  expect not player.press("").text().contains("▇")
+}
+
+test "the puzzle with the most loaves fits at any height" {
+  var player = Player.new((76, each(20..=40)))
+  frame = player.press("p")
+  expect whole_loaves(frame) == 34
+  expect rows_of(frame).has("Each worker is owed 34/35 of a loaf.")
+}
+
+test "the player's bar shows the share on the screen, and the selected size" {
+  var player = Player.new()
+  rows = rows_of(player.press("n4\r14"))
+  title_row = rows.find("Your share: 1/4 1 piece") else panic("it's missing")
+
+  // Of 11/28 in 76 cells, 1/4 is 48 and 1/14 is 14.
+  expect rows[title_row + 1] == "▏ 1/4 ▒▒▒▒ 1/14? ▒▒▒{"░".repeat(14)}"
+}
+
 test "a window that's too small says so, and the game waits" {
   var player = Player.new(each((75, 24), (80, 19)))
   expect player.press("4\r").text().contains("at least 76 by 20")
