@@ -20,3 +20,8 @@ test "a speck that's left over can be seen, and a finished share leaves nothing"
   expect picture(share_of(34, 35, [2, 3, 13, 17]), (72, 9)).count("▇") == 1
   expect picture(share_of(34, 35, [2, 3, 14, 15]), (72, 9)).count("▇") == 0
 }
+
+test "every loaf is drawn at its full thickness" {
+  drawn = picture(share_of(each(26, 34), 35, []), (72, each(7..=40)))
+  expect drawn.count("█") % drawn.count("▇") == 0
+}
