@@ -54,6 +54,9 @@ pub type Game {
   claim if @notice is some(shown) { is_true_of(shown, @rounds[@level].share) }
   claim if @notice is some(:hinted(:give(piece) | :take_back(piece))) { @selected == piece }
 
+  // The finale has to be earned.
+  claim if @page is :finale { @rounds.all(played => played.stars > 0) }
+
   // A key changes no puzzle but the one on the screen, and takes away no stars.
   claim every method {
     every at, was in (old self).rounds {
@@ -84,6 +87,9 @@ pub fn Game.act(edit self, action: Action) {
   claim if action is not :next_level | :previous_level { @level == old @level }
   claim if action is not :give | :take_back | :start_over | :hint { @rounds == old @rounds }
 
+  // Every action withdraws the question about quitting.
+  claim @page is not :leaving
+
   // What each key does to the share on the screen.
   claim if is_playing and action is :give {
     is_accepted = (old self).share().refusal(old @selected) is none
@@ -111,6 +117,7 @@ pub fn Game.act(edit self, action: Action) {
     return
   }
 
+  // The helpers below rely on this, since the last notice may not be true of the next share.
   @notice = none
   tens = @tens.take()
   match action {
