@@ -14,6 +14,7 @@
 5. A piece that a hint suggests leads to a win, together with all the pieces that I've cut.
 6. A hint tells me to take a piece back only when I can't win otherwise.
 7. The greedy answer that I'm up against is the real one.
+8. I keep the stars that I've won until I quit, and what I do in one puzzle never changes another.
 
 ## Other rules
 - A piece that's too big for what's left is refused, and the screen says by how much.
@@ -28,5 +29,6 @@
 - Q asks for a second Q if the player has stars, in a window of any size, except on the finale.
 - In a window smaller than 76 by 20, the game asks for more room and takes no key but Q. To keep
   playing after a first Q there, the player makes the window bigger.
+- A sum that's too long for its line is cut off. The row of sizes still ticks every piece in it.
 - The loaves are drawn as if cut end to end, so a piece may run from one loaf into the next. The
   pictures are to scale only to the nearest cell, and what's missing always gets at least one.

@@ -20,21 +20,51 @@ To build it and play, in a terminal of at least 76 by 20:
 | ?, Q | Shows the rules, or quits |
 
 ## What's proved
+**The arithmetic**
 - A share is judged a win exactly when its sizes all differ, add up to each worker's portion, and are
-  fewer than the greedy method's. The amount by which a share is judged short is exact.
+  fewer than the greedy method's. That's also just when its sentence begins "You beat".
+- The sentence about a short share gives a fraction that's exactly what's missing. The fraction in
+  "too big by" is exactly what's too much.
 - No size is in a share twice, and no more bread is handed out than there is. Any other piece is
   accepted.
-- Every puzzle can be won with sizes that the player can pick.
+- Every puzzle can be won with sizes from 1/2 to 1/24.
 - The greedy answer takes the biggest unit fraction that fits at each step, and leaves nothing over.
-- A piece that a hint suggests can be handed out, and is part of a win with all the pieces already
-  cut. A hint says to take a piece back only when no win keeps them all.
-- Handing out a piece earns a puzzle's first stars exactly when it makes a win.
 
-The proofs cover calls that return. The puzzles are worked out when the program is built, so one
-whose greedy answer overflowed would stop the build.
+**Hints**
+- Asking for a hint always gives one, and selects any piece that it names. A hint or a refusal is
+  kept only while it's true of the current share.
+- A piece that a hint suggests can be handed out, and is part of a win with all the pieces already
+  cut.
+- A hint says to take a piece back only when no win keeps them all. It names the earliest piece after
+  which no win was possible.
+
+**The game**
+- Handing out adds the chosen size. Taking back removes the chosen size, or else the latest, and
+  reports the one that went. Starting over empties the share. Nothing else changes the pieces.
+- No action changes any puzzle but the current one, and none crashes or hangs the game's rules.
+- A puzzle's first win earns three stars, less one for each different hint, and at least one. Nothing
+  else changes its stars, so taking back, starting over and hints all keep them.
+- In a window of any size, a player who has stars can quit with Q only from the page that asks about
+  it, or from the finale, which needs every puzzle solved. Ctrl-C doesn't ask.
+
+### Where the proofs stop
+They begin at an action, such as "take back", and end at the game's state and the sentences above.
+Turning keys into actions, and putting the state on the screen, are only tested.
+
+They assume that memory doesn't run out, and that the stack has room for the hint's search, which
+goes one call deeper for each size. Outside the actions, they cover the calls that return, so drawing
+isn't proved never to crash. Its indexes and arithmetic are checked at run time. The puzzles are
+worked out when the program is built, so one that couldn't be won, or whose greedy answer overflowed,
+would stop the build.
 
 ## What's only tested
-The keys, the words and the pictures on the screen, including that they show the amounts and the
-hints above. Also which piece a hint sends back, that a hint always comes, how many stars a win
-earns, and moving between puzzles. src/levels.tests checks every puzzle and its hints against a plain
-model, and test/run.stet plays the built program on a terminal.
+- What each key does, choosing a size, moving between puzzles, the ranks and the total of stars.
+- That the screen shows the current puzzle's task, share, greedy answer and sentences. Also the rest
+  of the wording, including the size that a hint or "You took back" names, and that fractions are in
+  their lowest terms.
+- The pictures, the layout, and that a small window takes no key but Q.
+- That following the hints ends in a win.
+
+src/view.tests plays generated moves and a whole game beside a plain model, and compares the screen
+after every key. src/levels.tests checks every puzzle and its hints in ordinary fractions.
+test/run.stet plays the built program on a terminal, and shrinks the window.
