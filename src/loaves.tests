@@ -1,4 +1,5 @@
 import ./helpers { share_of }
+import ./levels
 
 fn picture(share: Share, size: (Int, Int)) -> Text {
   var frame = Frame.new(size)
@@ -21,7 +22,11 @@ test "a speck that's left over can be seen, and a finished share leaves nothing"
   expect picture(share_of(34, 35, [2, 3, 14, 15]), (72, 9)).count("▇") == 0
 }
 
-test "every loaf is drawn at its full thickness" {
-  drawn = picture(share_of(each(26, 34), 35, []), (72, each(7..=40)))
-  expect drawn.count("█") % drawn.count("▇") == 0
+test "every loaf is drawn, at its full thickness" {
+  puzzle = levels.all[each(0..24)].puzzle
+  for rows in 7..=40 {
+    drawn = picture(Share.new(puzzle), (72, rows))
+    expect drawn.words().filter(word => word.starts_with("▇")).size == puzzle.loaves
+    expect drawn.count("█") % drawn.count("▇") == 0
+  }
 }
