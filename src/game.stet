@@ -2,7 +2,7 @@
 import ./bread { Piece, weight }
 import ./hint { Hint, is_sound }
 import ./levels
-import ./round { Round, follows }
+import ./round { Round, follows, is_charged_for }
 import ./share { Refusal, Share }
 
 pub type Digit = Int where 0 <= it <= 9
@@ -102,9 +102,19 @@ pub fn Game.act(edit self, action: Action) {
     @share().pieces == cut.filter(other => other != piece) and @notice == :took_back(piece)
   }
 
+  claim if action is :take_back and cut.is_empty() { @rounds == old @rounds }
   claim if is_playing and action is :start_over { @share().pieces.is_empty() }
   claim if is_playing and action is :hint {
     @share().pieces == cut and @notice == :hinted(hint.advise(@share()))
+  }
+
+  // A hint is paid for, and nothing else is.
+  claim if @notice is some(:hinted(advice)) and is_playing {
+    action is :hint and is_charged_for(advice, (old self).round(), @round())
+  }
+
+  claim if action is not :hint {
+    every at, was in old @rounds { @rounds[at].stars_on_offer == was.stars_on_offer }
   }
 
   // Every key is answered.
@@ -139,6 +149,7 @@ pub fn Game.act(edit self, action: Action) {
 pub fn Game.ask_to_quit(edit self) -> Bool {
   claim result == (old @page is :finale | :leaving or old @rounds.all(played => played.stars == 0))
   claim if not result { @page is :leaving }
+  claim @rounds == old @rounds and @level == old @level
 
   if @stars() == 0 or @page is :finale | :leaving { return true }
   @page = :leaving

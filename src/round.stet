@@ -33,6 +33,11 @@ pub spec fn follows(was: Round, now: Round) -> Bool {
     and now.stars == if is_first_win { was.stars_on_offer } else { was.stars }
 }
 
+// Whether the hints that are paid for gained `advice`, if it was new, and nothing else.
+pub spec fn is_charged_for(advice: Hint, was: Round, now: Round) -> Bool {
+  now.hints_given == was.hints_given + if was.hints_given.has(advice) { [] } else { [advice] }
+}
+
 pub fn Round.new(take puzzle: Puzzle) -> Round {
   claim result.share.pieces.is_empty() and result.stars == 0 and result.stars_on_offer == most_stars
 
@@ -63,8 +68,7 @@ pub fn Round.start_over(edit self) { @share = Share.new(@share.puzzle) }
 // Each new hint costs a star, but a win always earns one.
 pub fn Round.ask_for_hint(edit self) -> Hint {
   claim result == hint.advise(@share) and @share == old @share
-  claim @hints_given
-    == old @hints_given + if (old @hints_given).has(result) { [] } else { [result] }
+  claim is_charged_for(result, old self, self)
 
   advice = hint.advise(@share)
   if not @hints_given.has(advice) {
