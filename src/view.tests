@@ -105,6 +105,13 @@ test "digits that don't make a size start a new number" {
   expect game_after("2\r4").selected == 4
 }
 
+test "typing a size as the screen writes it picks that size" {
+  size = each(2..=24)
+  expect game_after("1/{size}").selected == size
+}
+
+test "a stray 0 isn't the start of a number" { expect game_after("024").selected == 24 }
+
 test "Backspace takes back the selected size, or else the latest" {
   expect game_after("5\r6\r12\r6{backspace}").share().pieces == [5, 12]
   expect game_after("5\r6\r12\r9{backspace}").share().pieces == [5, 6]
