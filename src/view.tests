@@ -112,6 +112,17 @@ test "typing a size as the screen writes it picks that size" {
 
 test "a stray 0 isn't the start of a number" { expect game_after("024").selected == 24 }
 
+type Digits = List<game.Digit> where it.size <= 3
+
+// Only a 1 or a 2 can be the start of a size. The escapes are Up, Alt-H and Ctrl-R.
+test "a typed size is chosen, unless the key just before it was 1 or 2" (
+  earlier: Digits,
+  size: bread.Piece,
+) {
+  key = each("0", "3", "9", "/", "x", "\t", "\x1b[A", "\x1bh", "\x12", right, "\r", "h", "n", "??")
+  expect game_after("{earlier.map(digit => "{digit}").join("")}{key}{size}").selected == size
+}
+
 test "Backspace takes back the selected size, or else the latest" {
   expect game_after("5\r6\r12\r6{backspace}").share().pieces == [5, 12]
   expect game_after("5\r6\r12\r9{backspace}").share().pieces == [5, 6]
