@@ -17,6 +17,7 @@
 8. I keep the stars that I've won until I quit, and what I do in one puzzle never changes another.
 
 ## Other rules
+- A 1 or a 2 joins the next digit if together they make a size. Any other key between them parts them.
 - A piece that's too big for what's left is refused, and the screen says by how much.
 - A share may have any number of pieces. One that's exact but no shorter than greedy's earns nothing.
 - Any share that beats the greedy method wins, whether or not it's the shortest.

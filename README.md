@@ -11,7 +11,7 @@ To build it and play, in a terminal of at least 76 by 20:
 
 | Key | What it does |
 |-|-|
-| ← → or a number | Chooses a size, from 1/2 to 1/24. Typing 1 and then 2 chooses 1/12 |
+| ← → or a number | Chooses a size, from 1/2 to 1/24. Typing 12 or 1/12 chooses a twelfth |
 | Enter or Space | Hands a piece of that size to every worker |
 | Backspace or U | Takes back the chosen size, or else the latest piece |
 | R | Takes back every piece |

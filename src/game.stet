@@ -42,7 +42,7 @@ pub type Game {
   pub readonly level: Size = 0,
   pub readonly selected: Piece = 2,
   pub readonly notice: Notice? = none,
-  // The last key, if it was a digit that may be the first of two.
+  // The last key, if it was a 1 or a 2, which may be the first digit of two.
   tens: Digit? = none,
   has_seen_finale: Bool = false,
 } where level < rounds.size
@@ -144,6 +144,13 @@ pub fn Game.act(edit self, action: Action) {
   }
 }
 
+// A key that has no action still ends a number, so that 1, / and 4 don't make 14.
+pub fn Game.end_number(edit self) {
+  claim self == Game { ..old self, tens: none }
+
+  @tens = none
+}
+
 // Returns whether to quit now. Q is beside the digits and stars aren't saved, so a player who has
 // some is asked first.
 pub fn Game.ask_to_quit(edit self) -> Bool {
@@ -182,7 +189,7 @@ fn Game.type_digit(edit self, tens: Digit?, digit: Digit) {
     return
   }
 
-  @tens = digit
+  if digit is 1 | 2 { @tens = digit }
   if Piece.of(if digit == 1 { 10 } else { digit }) is some(piece) { @selected = piece }
 }
 

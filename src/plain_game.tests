@@ -41,6 +41,7 @@ pub fn Model.press(edit self, key: Char, suggested: Int) {
     return
   }
 
+  if key == '/' { return }  // This stands for any key that the game doesn't use.
   if replace(edit @page, :puzzle) is not :puzzle { return }
   @notice = ""
   match key {
@@ -63,7 +64,7 @@ fn Model.type_digit(edit self, earlier: Str, digit: Str) {
     @selected = size
   } else {
     @selected = size_named(if digit == "1" { "10" } else { digit }) else @selected
-    @typed = digit
+    if digit != "0" { @typed = digit }
   }
 }
 

@@ -50,9 +50,13 @@ fn is_quit_pressed() -> Bool { ui.is_pressed(:char('q')) or ui.is_pressed(:char(
 
 fn read_keys(edit game: Game) {
   ui.intercept_keys(event => {
-    :key(key, :plain) = event else return false
-    game.act(keys.action_for(key) else return false)
-    true
+    if event is :key(key, :plain) and keys.action_for(key) is some(action) {
+      game.act(action)
+      return true
+    }
+
+    game.end_number()
+    false
   })
 }
 

@@ -416,7 +416,7 @@ test "a share of many small pieces still says exactly what's missing" {
   expect pair.model.pieces().size == 15
 }
 
-const every_key = "<>\r urhnp?q0123456789"
+const every_key = "<>\r urhnp?q/0123456789"
 
 // Single keys seldom get far, so some moves are several of them.
 type Move = key(u8) | hand_out(bread.Piece) | take_back(bread.Piece) | obey_hint | win | next
