@@ -152,6 +152,13 @@ test "one key follows a hint" {
   expect game_after("7\r5\rh{backspace}h\r").share().standing() == :won
 }
 
+test "a hint doesn't say that 1/8 must go back when the player can win with it" {
+  begun = "ppppp24\r8\r4\rh"  // This is 31/72, which 1/4 + 1/8 + 1/18 wins.
+  expect screen_after("{begun}24u18\r").contains("You beat")
+  expect screen_after(begun).contains("must go back")
+  expect not screen_after(begun).contains("1/8 must go back")
+}
+
 test "Q quits" {
   var player = Player.new()
   _ = player.press(each("q", "Q"))
