@@ -12,7 +12,7 @@
 3. No size is in my share twice, and I never hand out more bread than there is.
 4. Every puzzle that I'm given can be won with sizes that I can pick.
 5. A piece that a hint suggests leads to a win, together with all the pieces that I've cut.
-6. A hint tells me to take a piece back only when I can't win otherwise.
+6. A hint tells me that a piece must go back only when no win keeps all that I've cut.
 7. The greedy answer that I'm up against is the real one.
 8. I keep the stars that I've won until I quit, and what I do in one puzzle never changes another.
 

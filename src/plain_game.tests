@@ -109,7 +109,7 @@ fn Model.hint(edit self, suggested: Int) {
     var good = 0
     while @can_win(pieces[..good + 1]) { good += 1 }
     @selected = pieces[good]
-    @notice = "Hint: you can't win from here. 1/{@selected} must go back, so press Backspace."
+    @notice = "Hint: to win, a piece must go back. Press Backspace to take back 1/{@selected}."
   }
 
   _ = @progress[@level].hints.add(@notice)

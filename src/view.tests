@@ -147,7 +147,7 @@ test "other keys do nothing" {
 }
 
 test "one key follows a hint" {
-  expect screen_after("7\r5\rh").contains("1/7 must go back")
+  expect screen_after("7\r5\rh").contains("must go back. Press Backspace to take back 1/7.")
   expect screen_after("7\r5\rh{backspace}h").contains("hand out 1/4")
   expect game_after("7\r5\rh{backspace}h\r").share().standing() == :won
 }
@@ -157,6 +157,11 @@ test "a hint doesn't say that 1/8 must go back when the player can win with it" 
   expect screen_after("{begun}24u18\r").contains("You beat")
   expect screen_after(begun).contains("must go back")
   expect not screen_after(begun).contains("1/8 must go back")
+}
+
+test "the longest hint fits the smallest window" {
+  var player = Player.new((least_columns, least_rows))
+  expect player.press("24\rh").text().contains("Press Backspace to take back 1/24.")
 }
 
 test "Q quits" {

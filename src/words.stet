@@ -68,8 +68,9 @@ pub fn notice(about: Notice) -> Text {
     :refused(piece, :too_big(excess)) =>
       "Not enough bread! 1/{piece} is too big by {fraction_text(excess)}."
     :hinted(:give(piece)) => "Hint: hand out 1/{piece}. Press Enter to do it."
+    // Taking back another piece may lead to a win too, so this doesn't say that this one must go.
     :hinted(:take_back(piece)) =>
-      "Hint: you can't win from here. 1/{piece} must go back, so press Backspace."
+      "Hint: to win, a piece must go back. Press Backspace to take back 1/{piece}."
     :hinted(:already_won) => "You don't need a hint. You've already won!"
     :took_back(piece) => "You took back 1/{piece}."
     :nothing_to_take_back => "There's nothing to take back."

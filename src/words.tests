@@ -19,9 +19,7 @@ test "whatever a hint says must go back, there's no winning without that" {
       said = notice(:hinted(hint.advise(share)))
       can_all_stay = wins.any(win => share.pieces.all(piece => win.has(piece)))
       expect said.contains("must go back") == not can_all_stay
-      for size in sizes {
-        if said.contains("1/{size} must go back") { expect not wins.any(win => win.has(size)) }
-      }
+      for size in wins.flat_map(win => win) { expect not said.contains("1/{size} must go back") }
     }
   }
 }
