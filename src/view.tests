@@ -139,6 +139,10 @@ test "capitals work as small letters do, and Delete as Backspace does" {
   expect game_after("5\r6\r{key}") != game_after("5\r6\r")
 }
 
+test "Backspace follows a hint on a terminal that sends it as Ctrl-H" {
+  expect game_after("7\rh\x08").share().pieces.is_empty()
+}
+
 test "other keys do nothing" {
   // A letter, Up, Tab, Ctrl-R, Alt-H and Alt-Q.
   var player = Player.new()
