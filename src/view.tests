@@ -143,6 +143,18 @@ test "Backspace follows a hint on a terminal that sends it as Ctrl-H" {
   expect game_after("7\rh\x08").share().pieces.is_empty()
 }
 
+test "a key does the same in each form that terminals send it" {
+  (form, usual) = each(
+    ("\x1bOD", left),
+    ("\x1bOC", right),
+    ("\x1bOM", "\r"),  // This is the keypad's Enter.
+    ("\x08", backspace),
+  )
+  before = each("5\r6", "5\r6?")
+  expect game_after("{before}{form}") == game_after("{before}{usual}")
+  expect game_after("{before}{form}") != game_after(before)
+}
+
 test "other keys do nothing" {
   // A letter, Up, Tab, Ctrl-R, Alt-H and Alt-Q.
   var player = Player.new()
