@@ -18,6 +18,7 @@
 
 ## Other rules
 - A 1 or a 2 joins the next digit if together they make a size. Any other key between them parts them.
+- Delete and Ctrl-H do what Backspace does. Some terminals send Ctrl-H for that key.
 - A piece that's too big for what's left is refused, and the screen says by how much.
 - A share may have any number of pieces. One that's exact but no shorter than greedy's earns nothing.
 - Any share that beats the greedy method wins, whether or not it's the shortest.

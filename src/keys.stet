@@ -1,9 +1,13 @@
 // What each key does.
-import extra/tui { Key }
+import extra/tui { Key, Mods }
 import ./game { Action }
 
 // Letters work in either case, since Caps Lock is easy to hit.
-pub fn action_for(key: Key) -> Action? {
+pub fn action_for(key: Key, mods: Mods) -> Action? {
+  // This is how some terminals send Backspace.
+  if key is :char('h') and mods is :ctrl { return :take_back }
+  if mods is not :plain { return none }
+
   match key {
     :left => :bigger
     :right => :smaller
