@@ -22,6 +22,10 @@ pub fn show(edit game: Game) {
   // Stars are never thrown away without the game's say, whatever size the window is.
   claim before ui.quit() { last Game.ask_to_quit returned true }
 
+  // One Q can't both ask the question and answer it, and no other key does either.
+  claim Game.ask_to_quit.calls.size <= 1
+  claim before Game.ask_to_quit(_) { last is_quit_pressed returned true }
+
   if is_quit_pressed() and game.ask_to_quit() { ui.quit() }
   ui.with_size((columns, rows) => {
     if columns < least_columns or rows < least_rows { return ask_for_room(game) }
