@@ -65,6 +65,11 @@ pub type Game {
   }
 
 pub fn Game.new() -> Game {
+  // Nothing is cut, won or spent yet. The 3 is written out so that it doesn't follow `most_stars`.
+  claim every played in result.rounds {
+    played.share.pieces.is_empty() and played.stars == 0 and played.stars_on_offer == 3
+  }
+
   Game { rounds: levels.all.map(level => Round.new(level.puzzle)) }
 }
 
