@@ -5,6 +5,14 @@
   The greedy method isn't held to those, since the spec's own example ends in a crumb of 1/180.
 - SPEC.md doesn't ask for saved games, so nothing is saved. Every puzzle is open from the start, so
   that a child can go back to where they were.
+- Should a hint choose the quickest repair? It names the earliest piece that spoiled the share. In
+  puzzle 20, after 1/24, 1/8 and 1/4, hints send back 1/8 and then 1/4, though taking back 1/24 alone
+  would do. The alternative keeps the most pieces. Only puzzles 20 and 23 have two wins to choose from.
+- SPEC.md says that single keys choose a size. The arrows do, but 2 and then 4 chooses 1/24 however
+  long the pause between them. The alternative is to end a number after a second or so.
+- Should stars be harder to lose? Ctrl-C quits without asking, and holding Q down answers its own
+  question. A small window can't withdraw the question, so Q, Enter, Q quits there. The alternatives
+  are to ask at Ctrl-C too, and to confirm with another key.
 
 ## Rules that must always hold
 1. I win only when every worker has exactly their share, in fewer pieces than the greedy method.

@@ -45,7 +45,8 @@ To build it and play, in a terminal of at least 76 by 20:
 - A puzzle's first win earns three stars, less one for each different hint, and at least one. Nothing
   else changes its stars, so taking back, starting over and hints all keep them.
 - In a window of any size, a player who has stars can quit with Q only from the page that asks about
-  it, or from the finale, which needs every puzzle solved. Ctrl-C doesn't ask.
+  it, or from the finale, which needs every puzzle solved. One Q can't both ask and answer. Ctrl-C
+  doesn't ask.
 
 ### Where the proofs stop
 They begin at an action, such as "take back", and end at the game's state and the sentences above.
@@ -66,5 +67,6 @@ would stop the build.
 - That following the hints ends in a win.
 
 src/view.tests plays generated moves and a whole game beside a plain model, and compares the screen
-after every key. src/levels.tests checks every puzzle and its hints in ordinary fractions.
-test/run.stet plays the built program on a terminal, and shrinks the window.
+after every key. src/levels.tests checks every puzzle and its hints in ordinary fractions, and
+src/words.tests checks what a hint says must go back. test/run.stet plays the built program on a
+terminal, and shrinks the window.
