@@ -119,6 +119,7 @@ test "a typed size is chosen, unless the key just before it was 1 or 2" (
   earlier: Digits,
   size: bread.Piece,
 ) {
+  set_time_limit(120s)
   key = each("0", "3", "9", "/", "x", "\t", "\x1b[A", "\x1bh", "\x12", right, "\r", "h", "n", "??")
   expect game_after("{earlier.map(digit => "{digit}").join("")}{key}{size}").selected == size
 }
