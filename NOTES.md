@@ -1,18 +1,10 @@
 # Notes
 
 ## Open questions
-- SPEC.md doesn't say which sizes the player can pick. They are 1/2 to 1/24, which fit on one line.
-  The greedy method isn't held to those, since the spec's own example ends in a crumb of 1/180.
-- SPEC.md doesn't ask for saved games, so nothing is saved. Every puzzle is open from the start, so
-  that a child can go back to where they were.
-- Should a hint choose the quickest repair? It names the earliest piece that spoiled the share. In
-  puzzle 20, after 1/24, 1/8 and 1/4, hints send back 1/8 and then 1/4, though taking back 1/24 alone
-  would do. The alternative keeps the most pieces. Only puzzles 20 and 23 have two wins to choose from.
 - SPEC.md says that single keys choose a size. The arrows do, but 2 and then 4 chooses 1/24 however
   long the pause between them. The alternative is to end a number after a second or so.
-- Should stars be harder to lose? Ctrl-C quits without asking, and holding Q down answers its own
-  question. A small window can't withdraw the question, so Q, Enter, Q quits there. The alternatives
-  are to ask at Ctrl-C too, and to confirm with another key.
+- Should stars be harder to lose? Holding Q down answers its own question. A small window can't
+  withdraw the question, so Q, Enter, Q quits there. The alternative is to confirm with another key.
 
 ## Rules that must always hold
 1. I win only when every worker has exactly their share, in fewer pieces than the greedy method.
@@ -25,20 +17,24 @@
 8. I keep the stars that I've won until I quit, and what I do in one puzzle never changes another.
 
 ## Other rules
+- The player's sizes are 1/2 to 1/24. The greedy method isn't held to those.
 - A 1 or a 2 joins the next digit if together they make a size. Any other key between them parts them.
 - Delete and Ctrl-H do what Backspace does. Some terminals send Ctrl-H for that key.
 - A piece that's too big for what's left is refused, and the screen says by how much.
 - A share may have any number of pieces. One that's exact but no shorter than greedy's earns nothing.
 - Any share that beats the greedy method wins, whether or not it's the shortest.
-- When a piece must go back, the hint names the earliest one after which no win was possible.
+- When a piece must go back, the hint names the earliest one after which no win was possible, even
+  where taking back another would be quicker.
 - A hint selects its piece, so Enter or Backspace follows it.
 - A win earns at least one star. A hint that was already given in that puzzle is free, and taking
   pieces back doesn't refund one. A puzzle's stars are fixed by its first win.
 - Each puzzle keeps its pieces while the player visits others. The first puzzle follows the last.
+- Nothing is saved. Every puzzle is open from the start, so a child can go back to where they were.
 - The rank rises at 3, 8, 16 and 24 puzzles solved. Once all are solved, the next N shows the finale.
 - Q asks for a second Q if the player has stars, in a window of any size, except on the finale.
 - In a window smaller than 76 by 20, the game asks for more room and takes no key but Q. To keep
   playing after a first Q there, the player makes the window bigger.
+- Ctrl-C quits without asking.
 - A sum that's too long for its line is cut off. The row of sizes still ticks every piece in it.
 - The loaves are drawn as if cut end to end, so a piece may run from one loaf into the next. The
   pictures are to scale only to the nearest cell, and what's missing always gets at least one.
