@@ -26,6 +26,12 @@ fn Player.press(edit self, typed: Str) -> Frame {
   @session.render((edit provider) => with ui.View = edit provider { show(edit game) })
 }
 
+// Lets time pass with no key pressed.
+fn Player.wait(edit self, pause: Duration) -> Frame {
+  @session.advance(pause)
+  @press("")
+}
+
 fn game_after(typed: Str) -> Game {
   var player = Player.new()
   _ = player.press(typed)
@@ -122,6 +128,15 @@ test "a typed size is chosen, unless the key just before it was 1 or 2" (
   set_time_limit(120s)
   key = each("0", "3", "9", "/", "x", "\t", "\x1b[A", "\x1bh", "\x12", right, "\r", "h", "n", "??")
   expect game_after("{earlier.map(digit => "{digit}").join("")}{key}{size}").selected == size
+}
+
+test "a 2 from before the player stopped to think doesn't join the next digit" {
+  var player = Player.new()
+  _ = player.press("2")
+  _ = player.wait(3s)
+  rows = rows_of(player.press("3\r"))
+  expect rows.has("Your share: 1/3 1 piece")
+  expect rows.has("Each worker is still short by 7/60 of a loaf.")
 }
 
 test "Backspace takes back the selected size, or else the latest" {
