@@ -22,6 +22,7 @@ pub type Model {
   notice: Text = "",
   // The last key, if it was a digit that began a number.
   typed: Text = "",
+  since_last_key: Duration = 0s,
   has_seen_finale: Bool = false,
 }
 
@@ -31,10 +32,17 @@ pub fn Model.pieces(self) -> List<Int> { @progress[@level].pieces }
 
 pub fn Model.a_win(self) -> List<Int> { answers[@level].wins[0] }
 
+// After more than a second and a half, it's as if another key had followed a 2.
+pub fn Model.wait(edit self, pause: Duration) {
+  @since_last_key += pause
+  if @typed == "2" and @since_last_key > 1500ms { @typed = "" }
+}
+
 // The arrows are '<' and '>'. Where several pieces lead to a win, a hint may suggest any of them,
 // so `suggested` is the one that the game chose. The model only goes along with a good one.
 pub fn Model.press(edit self, key: Char, suggested: Int) {
   earlier = replace(edit @typed, "")
+  @since_last_key = 0s
   if key == 'q' {
     @has_quit = @stars() == 0 or @page is :finale | :question
     @page = :question

@@ -406,6 +406,13 @@ fn Pair.press(edit self, typed: Str) {
   }
 }
 
+// Waiting changes nothing on the screen that the model knows of.
+fn Pair.wait(edit self, pause: Duration) {
+  if @model.has_quit { return }
+  @model.wait(pause)
+  expect_agreement(@player.wait(pause), @model)
+}
+
 fn expect_agreement(frame: Frame, model: Model) {
   wanted = model.rows()
   expect rows_of(frame).filter(row => row != "" and wanted.has(row))
@@ -453,6 +460,15 @@ test "a digit from before the question about quitting doesn't join one after it"
   expect pair.player.game.selected == 2
 }
 
+test "any two digits, with any pause between them, choose what the plain model does" {
+  set_time_limit(120s)
+  var pair = Pair {}
+  pair.wait(3s)  // It's the time since the first digit that counts, and not since the start.
+  pair.press("{each(0..=9)}")
+  pair.wait(each(0s, 1500ms, 1501ms, 24h))
+  pair.press("{each(0..=9)}4")  // The 4 shows whether the second digit began a new number.
+}
+
 test "a share of many small pieces still says exactly what's missing" {
   var pair = Pair {}
   pair.press("p")
@@ -463,7 +479,16 @@ test "a share of many small pieces still says exactly what's missing" {
 const every_key = "<>\r urhnp?q/0123456789"
 
 // Single keys seldom get far, so some moves are several of them.
-type Move = key(u8) | hand_out(bread.Piece) | take_back(bread.Piece) | obey_hint | win | next
+type Move =
+  | key(u8)
+  | hand_out(bread.Piece)
+  | take_back(bread.Piece)
+  | obey_hint
+  | win
+  | next
+  | wait(tenths_of_a_second: u8)
+  | type_slowly(bread.Piece, tenths_of_a_second: u8)
+
 type Moves = List<Move> where it.size <= 25
 
 test "whatever is played, the screen agrees with the plain model" (start: u8, moves: Moves) {
@@ -481,6 +506,11 @@ test "whatever is played, the screen agrees with the plain model" (start: u8, mo
       }
       :win => pair.win()
       :next => pair.press("n")
+      :wait(tenths) => pair.wait(100ms * tenths)
+      :type_slowly(size, tenths) => for digit in "{size}".chars {
+        pair.press("{digit}")
+        pair.wait(100ms * tenths)
+      }
     }
   }
 }
