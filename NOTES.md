@@ -1,8 +1,6 @@
 # Notes
 
 ## Open questions
-- SPEC.md says that single keys choose a size. The arrows do, but 2 and then 4 chooses 1/24 however
-  long the pause between them. The alternative is to end a number after a second or so.
 - Should stars be harder to lose? Holding Q down answers its own question. A small window can't
   withdraw the question, so Q, Enter, Q quits there. The alternative is to confirm with another key.
 
@@ -15,6 +13,8 @@
 6. A hint tells me that a piece must go back only when no win keeps all that I've cut.
 7. The greedy answer that I'm up against is the real one.
 8. I keep the stars that I've won until I quit, and what I do in one puzzle never changes another.
+9. A digit that I type after stopping to think never joins an earlier 2.
+10. Waiting never changes my chosen size, my pieces or my stars.
 
 ## Other rules
 - The player's sizes are 1/2 to 1/24. The greedy method isn't held to those.

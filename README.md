@@ -19,6 +19,10 @@ To build it and play, in a terminal of at least 76 by 20:
 | N, P | Goes to the next or the previous puzzle |
 | ?, Q | Shows the rules, or quits |
 
+Each digit chooses its size at once. A 2 joins the next digit only if that comes within a second and
+a half, so 2 and 3 choose 1/23, but 2, a longer pause and 3 choose 1/3. A 1 waits for its second digit
+as long as it takes.
+
 ## What's proved
 **The arithmetic**
 - A share is judged a win exactly when its sizes all differ, add up to each worker's portion, and are

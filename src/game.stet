@@ -7,6 +7,16 @@ import ./share { Refusal, Share }
 
 pub type Digit = Int where 0 <= it <= 9
 
+// A 1 or a 2, which may be the first digit of two.
+type Tens { digit: Digit, typed_at: Duration }
+
+const longest_pause_after_two = 1500ms
+
+// A 2 is a size already, so a player who pauses is done with it. A 1 isn't, so it waits.
+fn Tens.is_waiting(self, now: Duration) -> Bool {
+  @digit == 1 or now - @typed_at <= longest_pause_after_two
+}
+
 pub type Action =
   | bigger
   | smaller
@@ -42,8 +52,8 @@ pub type Game {
   pub readonly level: Size = 0,
   pub readonly selected: Piece = 2,
   pub readonly notice: Notice? = none,
-  // The last key, if it was a 1 or a 2, which may be the first digit of two.
-  tens: Digit? = none,
+  // The last key, if it began a number.
+  tens: Tens? = none,
   has_seen_finale: Bool = false,
 } where level < rounds.size
   // The screen takes the task from the level and the share from the round, so they have to agree.
@@ -81,7 +91,8 @@ pub fn Game.stars(self) -> Int { @rounds.sum(played => played.stars) }
 
 pub fn Game.solved_count(self) -> Int { @rounds.count(played => played.is_solved()) }
 
-pub fn Game.act(edit self, action: Action) {
+// `now` is when the key was pressed, as the time since the program started.
+pub fn Game.act(edit self, action: Action, now: Duration) {
   spec is_playing = (old @page) is :puzzle
   spec cut = (old self).share().pieces
   claim if not is_playing { self == Game { ..old self, page: :puzzle } }
@@ -138,7 +149,7 @@ pub fn Game.act(edit self, action: Action) {
   match action {
     :bigger => if Piece.of(@selected - 1) is some(piece) { @selected = piece }
     :smaller => if Piece.of(@selected + 1) is some(piece) { @selected = piece }
-    :digit(digit) => @type_digit(tens, digit)
+    :digit(digit) => @type_digit(tens, digit, now)
     :give => @give()
     :take_back => @take_back()
     :start_over => @rounds[@level].start_over()
@@ -186,15 +197,17 @@ fn Game.go_to(edit self, level: Int) {
 }
 
 // Each digit picks a size at once, so 2 picks 1/2, and a 4 straight after it picks 1/24.
-fn Game.type_digit(edit self, tens: Digit?, digit: Digit) {
+fn Game.type_digit(edit self, tens: Tens?, digit: Digit, now: Duration) {
   proved require @notice is none
 
-  if tens is some(first) and Piece.of(first * 10 + digit) is some(piece) {
+  if tens is some(first)
+      and first.is_waiting(now)
+      and Piece.of(first.digit * 10 + digit) is some(piece) {
     @selected = piece
     return
   }
 
-  if digit is 1 | 2 { @tens = digit }
+  if digit is 1 | 2 { @tens = Tens { digit, typed_at: now } }
   if Piece.of(if digit == 1 { 10 } else { digit }) is some(piece) { @selected = piece }
 }
 

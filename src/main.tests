@@ -2,6 +2,7 @@
 import sockets { FakeSignals }
 import system { FakeEnv, FakeLog, FakeStdin, FakeStdout }
 import unix { FakeTerminal }
+import extra/tui
 
 with Env = FakeEnv.new(),
   Log = FakeLog.new(),
@@ -10,6 +11,14 @@ with Env = FakeEnv.new(),
   Stdout, Console = FakeStdout.new(),
   Terminal = FakeTerminal.new()
 
+// What the terminal showed just before the program put it back.
+fn last_screen() -> Text {
+  (drawn, _) = Stdout.out.cut_bytes("\x1b[?1049l")
+  var screen = tui.Pane.new(80, 24, 0)
+  _ = screen.push(drawn)
+  screen.frame(0).text()
+}
+
 test "q quits, and the terminal is put back" {
   // If the q were lost, the program would rightly keep running.
   run_as_written()
@@ -17,6 +26,18 @@ test "q quits, and the terminal is put back" {
   Stdin.after(2s, "q")
   expect main() == 0 and Terminal.mode is :normal
   expect Stdout.out.contains("Share 9 loaves among 20 brick makers")
+}
+
+// Nothing is drawn during the pause, so this shows that a key is timed as it arrives.
+test "a 2 joins the next digit only within a second and a half" {
+  run_as_written()
+  (pause, shortfall) = each((1400ms, "187/460"), (1600ms, "7/60"))
+  Stdin.after(1s, "\r")
+  Stdin.after(5s, "2")
+  Stdin.after(5s + pause, "3")
+  Stdin.after(10s, "\r")
+  Stdin.after(11s, "q")
+  expect main() == 0 and last_screen().contains("short by {shortfall} of a loaf")
 }
 
 test "Ctrl-C isn't a success" {

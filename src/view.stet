@@ -55,7 +55,7 @@ fn is_quit_pressed() -> Bool { ui.is_pressed(:char('q')) or ui.is_pressed(:char(
 fn read_keys(edit game: Game) {
   ui.intercept_keys(event => {
     if event is :key(key, mods) and keys.action_for(key, mods) is some(action) {
-      game.act(action)
+      game.act(action, ui.elapsed())
       return true
     }
 

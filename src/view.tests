@@ -16,7 +16,7 @@ fn Player.on_welcome_page(size: (Int, Int)) -> Player {
 // Starts at the first puzzle.
 fn Player.new(size: (Int, Int) = (80, 24)) -> Player {
   var player = Player.on_welcome_page(size)
-  player.game.act(:give)
+  player.game.act(:give, 0s)
   player
 }
 
@@ -130,13 +130,48 @@ test "a typed size is chosen, unless the key just before it was 1 or 2" (
   expect game_after("{earlier.map(digit => "{digit}").join("")}{key}{size}").selected == size
 }
 
-test "a 2 from before the player stopped to think doesn't join the next digit" {
+// Types `first`, waits, and types `second`. Returns the rows of the screen.
+fn rows_after_pause(first: Str, pause: Duration, second: Str) -> List<Text> {
   var player = Player.new()
-  _ = player.press("2")
-  _ = player.wait(3s)
-  rows = rows_of(player.press("3\r"))
+  _ = player.press(first)
+  _ = player.wait(pause)
+  rows_of(player.press(second))
+}
+
+test "a 2 from before the player stopped to think doesn't join the next digit" {
+  rows = rows_after_pause("2", 3s, "3\r")
   expect rows.has("Your share: 1/3 1 piece")
   expect rows.has("Each worker is still short by 7/60 of a loaf.")
+}
+
+test "a 2 waits a second and a half for its second digit, and a 1 as long as it takes" {
+  (first, pause, second, size, shortfall) = each(
+    ("2", 500ms, "4", 24, "49/120"),
+    ("2", 1500ms, "4", 24, "49/120"),
+    ("2", 1501ms, "4", 4, "1/5"),
+    ("2", 3s, "15", 15, "23/60"),
+    ("2", 3s, "24", 24, "49/120"),
+    ("1", 3s, "2", 12, "11/30"),
+    ("1", 24h, "2", 12, "11/30"),
+  )
+  rows = rows_after_pause(first, pause, "{second}\r")
+  expect rows.has("Your share: 1/{size} 1 piece")
+  expect rows.has("Each worker is still short by {shortfall} of a loaf.")
+}
+
+test "a 0 after a 2 and a pause leaves a half chosen" {
+  rows = rows_after_pause("2", 3s, "0\r")
+  expect rows.has("Your share: 0 pieces") and rows.has("Not enough bread! 1/2 is too big by 1/20.")
+}
+
+test "waiting before and after a size doesn't change it" {
+  var player = Player.new()
+  _ = player.wait(3s)
+  _ = player.press("23")
+  _ = player.wait(3s)
+  rows = rows_of(player.press("\r"))
+  expect rows.has("Your share: 1/23 1 piece")
+  expect rows.has("Each worker is still short by 187/460 of a loaf.")
 }
 
 test "Backspace takes back the selected size, or else the latest" {
@@ -374,7 +409,7 @@ test "solving every level leads to the finale, once" {
 test "whatever is pressed, the screen says exactly what's missing" (actions: List<game.Action>) {
   var player = Player.new()
   for action in actions {
-    player.game.act(action)
+    player.game.act(action, 0s)
     if player.game.page is not :puzzle { continue }
 
     // This works in ordinary fractions, and not in specks.

@@ -32,6 +32,10 @@ fn main() {
   wait_for(terminal, edit screen, "Press Enter to play")
   terminal.add("\r".bytes)
   wait_for(terminal, edit screen, "1/3 + 1/9 + 1/180")
+
+  // The 2 is forgotten during a pause for thought, so the 3 chooses 1/3 and not 1/23.
+  terminal.add("2".bytes)
+  _ = tasks.sleep(3s)
   terminal.add("3\r9\r".bytes)
   wait_for(terminal, edit screen, "still short by 1/180")
   terminal.add("r4\rh\r".bytes)
