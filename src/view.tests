@@ -245,6 +245,20 @@ test "Q asks first if there are stars to lose" {
   expect player.session.has_quit()
 }
 
+test "holding Q down doesn't answer its own question" {
+  var player = Player.new()
+  screen = player.press("4\r5\r{"q".repeat(30)}").text()
+  expect not player.session.has_quit() and screen.contains("Your 3 stars won't be kept")
+}
+
+test "Enter withdraws the question in a window that's too small" {
+  var player = Player.new()
+  _ = player.press("4\r5\r")
+  player.session.resize((60, 15))
+  expect player.press("q\r").text().contains("Please make the window")
+  expect player.press("q").text().contains("3 stars") and not player.session.has_quit()
+}
+
 test "Q quits in a window that's too small" {
   var player = Player.new((20, 5))
   _ = player.press("q")
