@@ -17,6 +17,7 @@ pub type Model {
   pub readonly page: Page = :puzzle,
   pub readonly selected: Int = 2,
   pub readonly has_quit: Bool = false,
+  pub is_window_small: Bool = false,
   level: Int = 0,
   progress: List<Progress> = List.filled(24, Progress {}),
   notice: Text = "",
@@ -41,11 +42,17 @@ pub fn Model.wait(edit self, pause: Duration) {
 // The arrows are '<' and '>'. Where several pieces lead to a win, a hint may suggest any of them,
 // so `suggested` is the one that the game chose. The model only goes along with a good one.
 pub fn Model.press(edit self, key: Char, suggested: Int) {
+  if @is_window_small and key != 'q' and @page is not :question { return }
   earlier = replace(edit @typed, "")
   @since_last_key = 0s
   if key == 'q' {
-    @has_quit = @stars() == 0 or @page is :finale | :question
+    @has_quit = @stars() == 0 or @page is :finale
     @page = :question
+    return
+  }
+
+  if key == 'y' {
+    @has_quit = @page is :question
     return
   }
 
@@ -154,10 +161,22 @@ fn Model.rank(self) -> Text {
 
 // Rows that the screen has to have, in this order, with one space between words.
 pub fn Model.rows(self) -> List<Text> {
+  stars = @stars().with_noun("star", "stars")
+  if @is_window_small {
+    if @page is :question {
+      return ["Press Y to quit and lose your {stars}, or Enter to keep playing."]
+    }
+
+    return ["Please make the window at least 76 by 20, or press Q to quit."]
+  }
+
   match @page {
     :rules => ["LOAVES FOR THE WORKERS"]
     :finale => ["Pharaoh names you Royal Scribe!", "You earned {@stars()} of 72 stars."]
-    :question => ["Your {@stars().with_noun("star", "stars")} won't be kept for next time."]
+    :question => [
+      "Your {stars} won't be kept for next time.",
+      "Press Y to quit, or Enter to keep playing.",
+    ]
     :puzzle => [@header(), @share_row(), @standing(), @notice, @ticks(), sizes_row]
   }
 }

@@ -462,11 +462,25 @@ fn Pair.wait(edit self, pause: Duration) {
   expect_agreement(@player.wait(pause), @model)
 }
 
+// Shrinks the window by a row, types there, and puts it back.
+fn Pair.press_in_small_window(edit self, typed: Str) {
+  @set_rows(19)
+  @press(typed)
+  @set_rows(20)
+}
+
+fn Pair.set_rows(edit self, rows: Int) {
+  if @model.has_quit { return }
+  @player.session.resize((76, rows))
+  @model.is_window_small = rows < 20
+  expect_agreement(@player.press(""), @model)
+}
+
 fn expect_agreement(frame: Frame, model: Model) {
   wanted = model.rows()
   expect rows_of(frame).filter(row => row != "" and wanted.has(row))
     == wanted.filter(row => row != "")
-  if model.page is not :puzzle { return }
+  if model.is_window_small or model.page is not :puzzle { return }
 
   // These rows are counted from the bottom, above the line of keys.
   expect rows_of(frame)[frame.rows - 4] == wanted[3]
@@ -488,7 +502,7 @@ test "the rank and the stars are right at every step of a whole game" {
   }
 
   expect pair.model.page is :finale
-  pair.press(each("q", "\rnnq\rqq"))
+  pair.press(each("q", "\rnnq\rqqy"))
   expect pair.model.has_quit
 }
 
@@ -525,7 +539,17 @@ test "a share of many small pieces still says exactly what's missing" {
   expect pair.model.pieces().size == 15
 }
 
-const every_key = "<>\r urhnp?q/0123456789"
+const every_key = "<>\r urhnp?qy/0123456789"
+
+fn key_chosen_by(choice: u8) -> Text { "{Char(every_key[choice % every_key.size])}" }
+
+test "every key does to the question about quitting what the plain model does" {
+  set_time_limit(120s)
+  var pair = Pair {}
+  pair.press("4\r5\r")
+  typed = "q{Char(every_key[each(0..every_key.size)])}{each("q", "y", "u")}"
+  if each(true, false) { pair.press_in_small_window(typed) } else { pair.press(typed) }
+}
 
 // Single keys seldom get far, so some moves are several of them.
 type Move =
@@ -537,6 +561,7 @@ type Move =
   | next
   | wait(tenths_of_a_second: u8)
   | type_slowly(bread.Piece, tenths_of_a_second: u8)
+  | in_small_window(u8, u8)
 
 type Moves = List<Move> where it.size <= 25
 
@@ -546,7 +571,7 @@ test "whatever is played, the screen agrees with the plain model" (start: u8, mo
   pair.press(if start % 24 < 12 { "n".repeat(start % 24) } else { "p".repeat(24 - start % 24) })
   for move in moves {
     match move {
-      :key(choice) => pair.press("{Char(every_key[choice % every_key.size])}")
+      :key(choice) => pair.press(key_chosen_by(choice))
       :hand_out(size) => pair.press("{size}\r")
       :take_back(size) => pair.press("{size}u")
       :obey_hint => {
@@ -555,6 +580,8 @@ test "whatever is played, the screen agrees with the plain model" (start: u8, mo
       }
       :win => pair.win()
       :next => pair.press("n")
+      :in_small_window(first, second) =>
+        pair.press_in_small_window(key_chosen_by(first) + key_chosen_by(second))
       :wait(tenths) => pair.wait(100ms * tenths)
       :type_slowly(size, tenths) => for digit in "{size}".chars {
         pair.press("{digit}")
