@@ -1,8 +1,8 @@
 # Notes
 
 ## Open questions
-- Should stars be harder to lose? Holding Q down answers its own question. A small window can't
-  withdraw the question, so Q, Enter, Q quits there. The alternative is to confirm with another key.
+- If the player presses Q on the rules page, where should withdrawing the question lead? It leads to
+  the puzzle, since the question offers to "keep playing". The alternative is the rules again.
 
 ## Rules that must always hold
 1. I win only when every worker has exactly their share, in fewer pieces than the greedy method.
@@ -15,6 +15,7 @@
 8. I keep the stars that I've won until I quit, and what I do in one puzzle never changes another.
 9. A digit that I type after stopping to think never joins an earlier 2.
 10. Waiting never changes my chosen size, my pieces or my stars.
+11. If I have stars and I'm not on the finale, no number of Qs ends my game.
 
 ## Other rules
 - The player's sizes are 1/2 to 1/24. The greedy method isn't held to those.
@@ -31,9 +32,13 @@
 - Each puzzle keeps its pieces while the player visits others. The first puzzle follows the last.
 - Nothing is saved. Every puzzle is open from the start, so a child can go back to where they were.
 - The rank rises at 3, 8, 16 and 24 puzzles solved. Once all are solved, the next N shows the finale.
-- Q asks for a second Q if the player has stars, in a window of any size, except on the finale.
-- In a window smaller than 76 by 20, the game asks for more room and takes no key but Q. To keep
-  playing after a first Q there, the player makes the window bigger.
+- Q quits at once on the finale, or if the player has no stars. Otherwise it asks, in a window of any
+  size, with a question that names Y, Enter and how many stars would be lost.
+- While that question shows, Y in either case quits. Enter, N or any other key that plays the game
+  withdraws it and does nothing else. Q and keys with no action leave it showing. At any other time,
+  Y has no action.
+- In a window smaller than 76 by 20, the game asks for more room. Apart from the question about
+  quitting, it takes no key but Q there.
 - Ctrl-C quits without asking.
 - A sum that's too long for its line is cut off. The row of sizes still ticks every piece in it.
 - The loaves are drawn as if cut end to end, so a piece may run from one loaf into the next. The

@@ -17,7 +17,8 @@ To build it and play, in a terminal of at least 76 by 20:
 | R | Takes back every piece |
 | H | Gives a hint, which costs a star |
 | N, P | Goes to the next or the previous puzzle |
-| ?, Q | Shows the rules, or quits |
+| ? | Shows the rules |
+| Q | Quits. If you'd lose stars before the finale, it asks: Y quits, and Enter keeps playing |
 
 Each digit chooses its size at once. A 2 joins the next digit only if that comes within a second and
 a half, so 2 and 3 choose 1/23, but 2, a longer pause and 3 choose 1/3. A 1 waits for its second digit
@@ -48,9 +49,9 @@ as long as it takes.
 - No action changes any puzzle but the current one, and none crashes or hangs the game's rules.
 - A puzzle's first win earns three stars, less one for each different hint, and at least one. Nothing
   else changes its stars, so taking back, starting over and hints all keep them.
-- In a window of any size, a player who has stars can quit with Q only from the page that asks about
-  it, or from the finale, which needs every puzzle solved. One Q can't both ask and answer. Ctrl-C
-  doesn't ask.
+- In a window of any size, no number of Qs ends the game of a player who has stars, except on the
+  finale, which needs every puzzle solved. Q asks instead, and it takes a Y while the question is
+  open to quit. Any action withdraws the question and does nothing else. Ctrl-C doesn't ask.
 
 ### Where the proofs stop
 They begin at an action, such as "take back", and end at the game's state and the sentences above.
@@ -67,7 +68,8 @@ would stop the build.
 - That the screen shows the current puzzle's task, share, greedy answer and sentences. Also the rest
   of the wording, including the size that a hint or "You took back" names, and that fractions are in
   their lowest terms.
-- The pictures, the layout, and that a small window takes no key but Q.
+- That Y does quit, and that a small window takes no key but Q unless it's asking about quitting.
+- The pictures and the layout.
 - That following the hints ends in a win.
 
 src/view.tests plays generated moves and a whole game beside a plain model, and compares the screen

@@ -172,16 +172,16 @@ spec fn Game.has_stars_at_stake(self) -> Bool {
 }
 
 // Returns whether to quit now. Q is beside the digits and stars aren't saved, so a player who has
-// some is asked first.
+// some is asked instead, however often it comes.
 pub fn Game.ask_to_quit(edit self) -> Bool {
-  claim result == (old @page is :finale | :leaving or old @rounds.all(played => played.stars == 0))
+  claim result == (old @page is :finale or old @rounds.all(played => played.stars == 0))
   claim if not result { @page is :leaving }
   claim @rounds == old @rounds and @level == old @level
 
   // No number of Qs loses the stars, since each leaves the player as safe from the next.
   claim if (old self).has_stars_at_stake() { not result and @has_stars_at_stake() }
 
-  if @stars() == 0 or @page is :finale | :leaving { return true }
+  if @stars() == 0 or @page is :finale { return true }
   @page = :leaving
   @tens = none
   false

@@ -52,7 +52,7 @@ pub fn finale(game: Game) {
 }
 
 pub fn leaving(game: Game) {
-  page("LEAVING ALREADY?", "Press Q again to quit, or Enter to keep playing.", () => {
+  page("LEAVING ALREADY?", "Press Y to quit, or Enter to keep playing.", () => {
     stars = game.stars().with_noun("star", "stars")
     ui.label("Your {stars} won't be kept for next time.", align: :center)
   })

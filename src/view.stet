@@ -19,17 +19,24 @@ const least_rows = 20
 const cheering_beat = 120ms
 
 pub fn show(edit game: Game) {
-  // Stars are never thrown away without the game's say, whatever size the window is.
-  claim before ui.quit() { last Game.ask_to_quit returned true }
+  // In a window of any size, it quits only with the game's say, or at a Y while the question shows.
+  claim before ui.quit() {
+    last Game.ask_to_quit returned true
+      or (old game).page is :leaving and last is_yes_pressed returned true
+  }
 
-  // One Q can't both ask the question and answer it, and no other key does either.
+  // The game is asked once for each Q, and for no other key.
   claim Game.ask_to_quit.calls.size <= 1
   claim before Game.ask_to_quit(_) { last is_quit_pressed returned true }
 
+  if game.page is :leaving and is_yes_pressed() { ui.quit() }
   if is_quit_pressed() and game.ask_to_quit() { ui.quit() }
   ui.with_size((columns, rows) => {
-    if columns < least_columns or rows < least_rows { return ask_for_room(game) }
-    read_keys(edit game)
+    has_room = columns >= least_columns and rows >= least_rows
+
+    // The question can be withdrawn in any window, since a key that does so does nothing else.
+    if has_room or game.page is :leaving { read_keys(edit game) }
+    if not has_room { return small_window(game) }
     match game.page {
       :welcome => pages.welcome()
       :puzzle => board(game, rows)
@@ -39,18 +46,18 @@ pub fn show(edit game: Game) {
   })
 }
 
-// The question about quitting comes first, since a tiny window may show only a few words.
-fn ask_for_room(game: Game) {
-  enlarge = "make the window at least {least_columns} by {least_rows}"
+fn small_window(game: Game) {
   if game.page is :leaving {
     stars = game.stars().with_noun("star", "stars")
-    ui.text("Press Q again to quit and lose your {stars}, or {enlarge}.")
+    ui.text("Press Y to quit and lose your {stars}, or Enter to keep playing.")
   } else {
-    ui.text("Please {enlarge}, or press Q to quit.")
+    ui.text("Please make the window at least {least_columns} by {least_rows}, or press Q to quit.")
   }
 }
 
 fn is_quit_pressed() -> Bool { ui.is_pressed(:char('q')) or ui.is_pressed(:char('Q')) }
+
+fn is_yes_pressed() -> Bool { ui.is_pressed(:char('y')) or ui.is_pressed(:char('Y')) }
 
 fn read_keys(edit game: Game) {
   ui.intercept_keys(event => {

@@ -207,9 +207,9 @@ test "a key does the same in each form that terminals send it" {
 }
 
 test "other keys do nothing" {
-  // A letter, Up, Tab, Ctrl-R, Alt-H and Alt-Q.
+  // Letters, Up, Tab, Ctrl-R, Alt-H and Alt-Q.
   var player = Player.new()
-  _ = player.press("5\r6{each("x", "\x1b[A", "\t", "\x12", "\x1bh", "\x1bq")}")
+  _ = player.press("5\r6{each("x", "y", "Y", "\x1b[A", "\t", "\x12", "\x1bh", "\x1bq")}")
   expect player.game == game_after("5\r6") and not player.session.has_quit()
 }
 
@@ -241,7 +241,7 @@ test "Q asks first if there are stars to lose" {
   var player = Player.new()
   expect player.press("4\r5\rq").text().contains("Your 3 stars won't be kept")
   expect player.press("\r").text().contains("You beat") and not player.session.has_quit()
-  _ = player.press("qq")
+  _ = player.press(each("qy", "QY"))
   expect player.session.has_quit()
 }
 
@@ -249,6 +249,58 @@ test "holding Q down doesn't answer its own question" {
   var player = Player.new()
   screen = player.press("4\r5\r{"q".repeat(30)}").text()
   expect not player.session.has_quit() and screen.contains("Your 3 stars won't be kept")
+}
+
+test "Y answers the question, N withdraws it, and Y does nothing at other times" {
+  var player = Player.new()
+  won = player.press("4\r5\r").text()
+  expect player.press("y").text() == won and not player.session.has_quit()
+  expect player.press("q".repeat(30)).text().contains("Press Y to quit, or Enter to keep playing.")
+  expect player.press("n").text() == won and not player.session.has_quit()
+  expect won.contains("Puzzle 1 of 24 · Solved ★★★") and won.contains("1/4 + 1/5")
+  _ = player.press("qy")
+  expect player.session.has_quit()
+}
+
+test "in a window that's too small, Y quits only while the question shows" {
+  var player = Player.new()
+  _ = player.press("4\r5\r")
+  player.session.resize((60, 15))
+  question = player.press("q").text()
+  expect question.contains("lose your 3 stars")
+  request = player.press("\r").text()
+  expect request.contains("Please make the window at least 76 by 20")
+  expect player.press("y").text() == request and not player.session.has_quit()
+  expect player.press("qq").text() == question and not player.session.has_quit()
+  _ = player.press("Y")
+  expect player.session.has_quit()
+}
+
+test "in a window of any size, Q keeps asking, Enter withdraws the question and Y answers it" (
+  columns: u8,
+  rows: u8,
+) {
+  set_time_limit(120s)
+  var player = Player.new()
+  _ = player.press("4\r5\r")
+  won = player.game
+  player.session.resize((Int(columns), Int(rows)))
+  _ = player.press("qQq")
+  expect player.game.page is :leaving and not player.session.has_quit()
+  _ = player.press("\ry")
+  expect player.game == won and not player.session.has_quit()
+  _ = player.press("qy")
+  expect player.session.has_quit()
+}
+
+test "other keys leave the question showing" {
+  // A letter, Up, Escape, Ctrl-Y, Alt-Y and a pasted Y.
+  key = each("x", "\x1b[A", "\x1b", "\x19", "\x1by", "\x1b[200~y\x1b[201~")
+  var player = Player.new()
+  _ = player.press("4\r5\r")
+  player.session.resize(each((80, 24), (60, 15)))
+  _ = player.press("q{key}")
+  expect player.game.page is :leaving and not player.session.has_quit()
 }
 
 test "Enter withdraws the question in a window that's too small" {
@@ -269,9 +321,10 @@ test "Q asks first in a window that's too small, if there are stars to lose" {
   var player = Player.new()
   _ = player.press("4\r5\r")
   player.session.resize(each((40, 10), (75, 24), (80, 19), (20, 5)))
-  expect player.press(each("q", "Q")).text().contains("Press Q again")
+  expect player.press(each("q", "Q")).text().words().list().join(" ")
+    == "Press Y to quit and lose your 3 stars, or Enter to keep playing."
   expect not player.session.has_quit()
-  _ = player.press("q")
+  _ = player.press("y")
   expect player.session.has_quit()
 }
 
@@ -280,7 +333,7 @@ test "a player who was asked in a small window can make it bigger and keep playi
   _ = player.press("4\r5\r")
   player.session.resize((40, 10))
   expect player.press("q").text().words().list().join(" ")
-    == "Press Q again to quit and lose your 3 stars, or make the window at least 76 by 20."
+    == "Press Y to quit and lose your 3 stars, or Enter to keep playing."
   player.session.resize((80, 24))
   expect player.press("").text().contains("LEAVING ALREADY?")
   expect player.press("\r").text().contains("Solved ★★★") and not player.session.has_quit()
@@ -502,7 +555,7 @@ test "the rank and the stars are right at every step of a whole game" {
   }
 
   expect pair.model.page is :finale
-  pair.press(each("q", "\rnnq\rqqy"))
+  pair.press(each("q", "yq", "\rnnq\rqqy"))
   expect pair.model.has_quit
 }
 

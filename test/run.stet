@@ -40,8 +40,8 @@ fn main() {
   wait_for(terminal, edit screen, "still short by 1/180")
   terminal.add("r4\rh\r".bytes)
   wait_for(terminal, edit screen, "You beat the greedy method")
-  terminal.add("q".bytes)
-  wait_for(terminal, edit screen, "Press Q again to quit, or Enter")
+  terminal.add("q".repeat(30).bytes)
+  wait_for(terminal, edit screen, "Press Y to quit, or Enter")
   terminal.add("\r".bytes)
   wait_for(terminal, edit screen, "You beat the greedy method")
 
@@ -49,8 +49,12 @@ fn main() {
   if Exec.resize(terminal, 10, 40) is not :done { panic("it couldn't be resized") }
   wait_for(terminal, edit screen, "Please make the window")
   terminal.add("q".bytes)
-  wait_for(terminal, edit screen, "Press Q again to quit and lose")
-  terminal.add("q".bytes)
+  wait_for(terminal, edit screen, "Press Y to quit and lose")
+  terminal.add("\r".bytes)
+  wait_for(terminal, edit screen, "Please make the window")
+  terminal.add("yqq".bytes)
+  wait_for(terminal, edit screen, "Press Y to quit and lose")
+  terminal.add("Y".bytes)
 
   // Read to the end, since it can't end while the terminal's buffer is full.
   while tasks.limit_waits(10s, () => terminal.next()) is not none {}
