@@ -46,6 +46,7 @@ as long as it takes.
 **The game**
 - Handing out adds the chosen size. Taking back removes the chosen size, or else the latest, and
   reports the one that went. Starting over empties the share. Nothing else changes the pieces.
+- A digit that comes more than a second and a half after a 2 chooses just what it would alone.
 - No action changes any puzzle but the current one, and none crashes or hangs the game's rules.
 - A puzzle's first win earns three stars, less one for each different hint, and at least one. Nothing
   else changes its stars, so taking back, starting over and hints all keep them.
@@ -55,7 +56,7 @@ as long as it takes.
 
 ### Where the proofs stop
 They begin at an action, such as "take back", and end at the game's state and the sentences above.
-Turning keys into actions, and putting the state on the screen, are only tested.
+Telling which key was pressed and when, and putting the state on the screen, are only tested.
 
 They assume that memory doesn't run out, and that the stack has room for the hint's search, which
 goes one call deeper for each size. Outside the actions, they cover the calls that return, so drawing
@@ -64,7 +65,9 @@ worked out when the program is built, so one that couldn't be won, or whose gree
 would stop the build.
 
 ## What's only tested
-- What each key does, choosing a size, moving between puzzles, the ranks and the total of stars.
+- What each key does, the rest of choosing a size, moving between puzzles, the ranks and the total of
+  stars.
+- That waiting never changes the chosen size, the pieces or the stars.
 - That the screen shows the current puzzle's task, share, greedy answer and sentences. Also the rest
   of the wording, including the size that a hint or "You took back" names, and that fractions are in
   their lowest terms.
@@ -73,6 +76,6 @@ would stop the build.
 - That following the hints ends in a win.
 
 src/view.tests plays generated moves and a whole game beside a plain model, and compares the screen
-after every key. src/levels.tests checks every puzzle and its hints in ordinary fractions, and
-src/words.tests checks what a hint says must go back. test/run.stet plays the built program on a
-terminal, and shrinks the window.
+after every key, pause and resize. src/levels.tests checks every puzzle and its hints in ordinary
+fractions, and src/words.tests checks what a hint says must go back. test/run.stet plays the built
+program on a terminal, pauses, and shrinks the window.

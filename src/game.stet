@@ -9,6 +9,7 @@ pub type Digit = Int where 0 <= it <= 9
 
 // A 1 or a 2, which may be the first digit of two.
 type Tens { digit: Digit, typed_at: Duration }
+  claim @digit is 1 | 2
 
 const longest_pause_after_two = 1500ms
 
@@ -131,6 +132,22 @@ pub fn Game.act(edit self, action: Action, now: Duration) {
 
   claim if action is not :hint {
     every at, was in old @rounds { @rounds[at].stars_on_offer == was.stars_on_offer }
+  }
+
+  // A number is timed from the digit that began it, and only the very next key can join it.
+  claim if is_playing and @tens is some(begun) {
+    action == :digit(begun.digit) and begun.typed_at == now
+  }
+
+  // After stopping to think, a digit chooses what it would alone. The pause is written out so that
+  // it doesn't follow `longest_pause_after_two`.
+  claim if is_playing and action is :digit(digit) {
+    alone = if digit == 0 { old @selected } else if digit == 1 { 10 } else { digit }
+    @selected == match old @tens {
+      some(first) if first.digit == 2 and now - first.typed_at > 1500ms => alone
+      some(first) if first.digit * 10 + digit <= 24 => first.digit * 10 + digit
+      else => alone
+    }
   }
 
   // Every key is answered.
