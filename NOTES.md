@@ -19,7 +19,8 @@
 
 ## Other rules
 - The player's sizes are 1/2 to 1/24. The greedy method isn't held to those.
-- A 1 or a 2 joins the next digit if together they make a size. Any other key between them parts them.
+- A 1 or a 2 joins the next digit if together they make a size. Any other key between them parts them,
+  and after a 2, so does a pause of more than a second and a half.
 - Delete and Ctrl-H do what Backspace does. Some terminals send Ctrl-H for that key.
 - A piece that's too big for what's left is refused, and the screen says by how much.
 - A share may have any number of pieces. One that's exact but no shorter than greedy's earns nothing.
