@@ -1,8 +1,12 @@
 # Notes
 
 ## Open questions
-- If the player presses Q on the rules page, where should withdrawing the question lead? It leads to
-  the puzzle, since the question offers to "keep playing". The alternative is the rules again.
+- Does M withdraw the question about quitting, which "takes the same keys as now"? It does, as every
+  key that plays the game does, and it closes the rules page and the finale too. The alternative is
+  that M does nothing on those three.
+- A game that couldn't save may later find stars or paid hints in the record that it doesn't have,
+  won in another window. Should the two be merged? They aren't: the record is left alone, and that
+  game goes on saying "Not saved".
 
 ## Rules that must always hold
 1. I win only when every worker has exactly their share, in fewer pieces than the greedy method.
@@ -12,10 +16,13 @@
 5. A piece that a hint suggests leads to a win, together with all the pieces that I've cut.
 6. A hint tells me that a piece must go back only when no win keeps all that I've cut.
 7. The greedy answer that I'm up against is the real one.
-8. I keep the stars that I've won until I quit, and what I do in one puzzle never changes another.
+8. I keep the stars that I've won, and what I do in one puzzle never changes another.
 9. A digit that I type after stopping to think never joins an earlier 2.
 10. Waiting never changes my chosen size, my pieces or my stars.
-11. If I have stars and I'm not on the finale, no number of Qs ends my game.
+11. If I have stars that aren't saved, no number of Qs ends my game.
+12. However the game ends, I come back to my stars, pieces and paid hints as I last saw them or later,
+    unless it said "Not saved".
+13. No saved star is ever lost, and playing as one scribe never changes another's record.
 
 ## Other rules
 - The player's sizes are 1/2 to 1/24. The greedy method isn't held to those.
@@ -31,16 +38,32 @@
 - A win earns at least one star. A hint that was already given in that puzzle is free, and taking
   pieces back doesn't refund one. A puzzle's stars are fixed by its first win.
 - Each puzzle keeps its pieces while the player visits others. The first puzzle follows the last.
-- Nothing is saved. Every puzzle is open from the start, so a child can go back to where they were.
+- Every puzzle is open from the start.
 - The rank rises at 3, 8, 16 and 24 puzzles solved. Once all are solved, the next N shows the finale.
-- Q quits at once on the finale, or if the player has no stars. Otherwise it asks, in a window of any
-  size, with a question that names Y, Enter and how many stars would be lost.
+- Q quits at once unless some stars aren't saved. Then it asks, on any page and in a window of any
+  size, with a question that names Y, Enter and how many stars aren't saved.
 - While that question shows, Y in either case quits. Enter, N or any other key that plays the game
-  withdraws it and does nothing else. Q and keys with no action leave it showing. At any other time,
-  Y has no action.
+  withdraws it, returns to the page where Q was pressed and does nothing else. Keys with no action
+  leave it showing, and so does Q unless saving now works. At any other time, Y has no action.
 - In a window smaller than 76 by 20, the game asks for more room. Apart from the question about
   quitting, it takes no key but Q there.
 - Ctrl-C quits without asking.
+- The game opens on the rules page, with the scribe's name and stars. That leads to the puzzle where
+  they left off, with 1/2 chosen and no hint or refusal showing.
+- After a save fails, Q and each change to what the record keeps try again. Choosing a size or moving
+  the map's cursor isn't such a change.
+- If the game can't make or look into its folder, it can't tell whether there's a record. It starts
+  with no stars, and says "Not saved" from the start.
+- A record breaks the rules if it has a share that couldn't be handed out, a win with no stars, fewer
+  stars than its hints allow, a hint twice or one that doesn't suit its puzzle, or a finale that
+  wasn't earned.
+- A record that's damaged during a game is left untouched, so saving fails until it's mended or
+  removed. One that's removed during a game is written again at the next change.
+- The map gives the scribe's name, rank and stars, and each puzzle's number, fraction and stars. An
+  unsolved puzzle with pieces or a paid hint is marked as begun. None of that needs color.
+- The map's cursor starts on the current puzzle, and stops at the edges. Going to a puzzle chooses
+  1/2, even if it's the current one. Going back keeps the chosen size, but not a hint or a refusal.
+- On the map, keys other than its own and Q do nothing. Off it, Up, Down and Escape have no action.
 - A sum that's too long for its line is cut off. The row of sizes still ticks every piece in it.
 - The loaves are drawn as if cut end to end, so a piece may run from one loaf into the next. The
   pictures are to scale only to the nearest cell, and what's missing always gets at least one.
