@@ -30,7 +30,7 @@ pub type Action =
   | previous_level
   | help
 
-pub type Page = welcome | puzzle | finale | leaving
+pub type Page = welcome | puzzle | finale
 
 // The answer to the player's last key.
 pub type Notice = refused(Piece, Refusal) | hinted(Hint) | took_back(Piece) | nothing_to_take_back
@@ -50,6 +50,8 @@ pub type Game {
   // There's one for each level.
   pub readonly rounds: List<Round>,
   pub readonly page: Page = :welcome,
+  // Whether the question about quitting covers that page.
+  pub readonly is_leaving: Bool = false,
   pub readonly level: Size = 0,
   pub readonly selected: Piece = 2,
   pub readonly notice: Notice? = none,
@@ -94,9 +96,9 @@ pub fn Game.solved_count(self) -> Int { @rounds.count(played => played.is_solved
 
 // `now` is when the key was pressed, as the time since the program started.
 pub fn Game.act(edit self, action: Action, now: Duration) {
-  spec is_playing = (old @page) is :puzzle
+  spec is_playing = (old @page) is :puzzle and not old @is_leaving
   spec cut = (old self).share().pieces
-  claim if not is_playing { self == Game { ..old self, page: :puzzle } }
+  claim if not is_playing and not old @is_leaving { self == Game { ..old self, page: :puzzle } }
   claim if action is not :give {
     every at, was in old @rounds { @rounds[at].stars == was.stars }
   }
@@ -104,8 +106,9 @@ pub fn Game.act(edit self, action: Action, now: Duration) {
   claim if action is not :next_level | :previous_level { @level == old @level }
   claim if action is not :give | :take_back | :start_over | :hint { @rounds == old @rounds }
 
-  // Every action withdraws the question about quitting.
-  claim @page is not :leaving
+  // Every action withdraws the question about quitting, and leaves the page that it covered.
+  claim not @is_leaving
+  claim if old @is_leaving { self == Game { ..old self, is_leaving: false } }
 
   // What each key does to the share on the screen.
   claim if is_playing and action is :give {
@@ -154,6 +157,11 @@ pub fn Game.act(edit self, action: Action, now: Duration) {
   claim terminates
   claim never panics except ["deep recursion"]
 
+  if @is_leaving {
+    @is_leaving = false
+    return
+  }
+
   // A key that closes a page does nothing else, since the player couldn't see the puzzle.
   if @page is not :puzzle {
     @page = :puzzle
@@ -192,14 +200,14 @@ spec fn Game.has_stars_at_stake(self) -> Bool {
 // some is asked instead, however often it comes.
 pub fn Game.ask_to_quit(edit self) -> Bool {
   claim result == (old @page is :finale or old @rounds.all(played => played.stars == 0))
-  claim if not result { @page is :leaving }
-  claim @rounds == old @rounds and @level == old @level
+  claim if not result { @is_leaving }
+  claim @rounds == old @rounds and @level == old @level and @page == old @page
 
   // No number of Qs loses the stars, since each leaves the player as safe from the next.
   claim if (old self).has_stars_at_stake() { not result and @has_stars_at_stake() }
 
   if @stars() == 0 or @page is :finale { return true }
-  @page = :leaving
+  @is_leaving = true
   @tens = none
   false
 }

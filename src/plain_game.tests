@@ -15,6 +15,7 @@ pub type Page = rules | puzzle | finale | question
 
 pub type Model {
   pub readonly page: Page = :puzzle,
+  page_before_question: Page = :puzzle,
   pub readonly selected: Int = 2,
   pub readonly has_quit: Bool = false,
   pub is_window_small: Bool = false,
@@ -47,7 +48,7 @@ pub fn Model.press(edit self, key: Char, suggested: Int) {
   @since_last_key = 0s
   if key == 'q' {
     @has_quit = @stars() == 0 or @page is :finale
-    @page = :question
+    if @page is not :question { @page_before_question = replace(edit @page, :question) }
     return
   }
 
@@ -57,6 +58,11 @@ pub fn Model.press(edit self, key: Char, suggested: Int) {
   }
 
   if key == '/' { return }  // This stands for any key that the game doesn't use.
+  if @page is :question {
+    @page = @page_before_question
+    return
+  }
+
   if replace(edit @page, :puzzle) is not :puzzle { return }
   @notice = ""
   match key {

@@ -22,32 +22,32 @@ pub fn show(edit game: Game) {
   // In a window of any size, it quits only with the game's say, or at a Y while the question shows.
   claim before ui.quit() {
     last Game.ask_to_quit returned true
-      or (old game).page is :leaving and last is_yes_pressed returned true
+      or (old game).is_leaving and last is_yes_pressed returned true
   }
 
   // The game is asked once for each Q, and for no other key.
   claim Game.ask_to_quit.calls.size <= 1
   claim before Game.ask_to_quit(_) { last is_quit_pressed returned true }
 
-  if game.page is :leaving and is_yes_pressed() { ui.quit() }
+  if game.is_leaving and is_yes_pressed() { ui.quit() }
   if is_quit_pressed() and game.ask_to_quit() { ui.quit() }
   ui.with_size((columns, rows) => {
     has_room = columns >= least_columns and rows >= least_rows
 
     // The question can be withdrawn in any window, since a key that does so does nothing else.
-    if has_room or game.page is :leaving { read_keys(edit game) }
+    if has_room or game.is_leaving { read_keys(edit game) }
     if not has_room { return small_window(game) }
+    if game.is_leaving { return pages.leaving(game) }
     match game.page {
       :welcome => pages.welcome()
       :puzzle => board(game, rows)
       :finale => pages.finale(game)
-      :leaving => pages.leaving(game)
     }
   })
 }
 
 fn small_window(game: Game) {
-  if game.page is :leaving {
+  if game.is_leaving {
     stars = game.stars().with_noun("star", "stars")
     ui.text("Press Y to quit and lose your {stars}, or Enter to keep playing.")
   } else {

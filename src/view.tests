@@ -245,6 +245,12 @@ test "Q asks first if there are stars to lose" {
   expect player.session.has_quit()
 }
 
+test "withdrawing the question returns to the rules, if Q was pressed there" {
+  var pair = Pair {}
+  pair.press("4\r5\r?q\r")
+  expect pair.player.press("").text().contains("No size may be used twice")
+}
+
 test "holding Q down doesn't answer its own question" {
   var player = Player.new()
   screen = player.press("4\r5\r{"q".repeat(30)}").text()
@@ -286,7 +292,7 @@ test "in a window of any size, Q keeps asking, Enter withdraws the question and 
   won = player.game
   player.session.resize((Int(columns), Int(rows)))
   _ = player.press("qQq")
-  expect player.game.page is :leaving and not player.session.has_quit()
+  expect player.game.is_leaving and not player.session.has_quit()
   _ = player.press("\ry")
   expect player.game == won and not player.session.has_quit()
   _ = player.press("qy")
@@ -300,7 +306,7 @@ test "other keys leave the question showing" {
   _ = player.press("4\r5\r")
   player.session.resize(each((80, 24), (60, 15)))
   _ = player.press("q{key}")
-  expect player.game.page is :leaving and not player.session.has_quit()
+  expect player.game.is_leaving and not player.session.has_quit()
 }
 
 test "Enter withdraws the question in a window that's too small" {
