@@ -3,6 +3,7 @@ import ./bread { Piece, weight }
 import ./hint { Hint, is_sound }
 import ./levels
 import ./round { Round, follows, is_charged_for }
+import ./scribe { Name }
 import ./share { Refusal, Share }
 
 pub type Digit = Int where 0 <= it <= 9
@@ -47,6 +48,7 @@ spec fn is_true_of(notice: Notice, share: Share) -> Bool {
 }
 
 pub type Game {
+  pub readonly name: Name,
   // There's one for each level.
   pub readonly rounds: List<Round>,
   pub readonly page: Page = :welcome,
@@ -77,13 +79,13 @@ pub type Game {
     }
   }
 
-pub fn Game.new() -> Game {
+pub fn Game.new(take name: Name) -> Game {
   // Nothing is cut, won or spent yet. The 3 is written out so that it doesn't follow `most_stars`.
   claim every played in result.rounds {
     played.share.pieces.is_empty() and played.stars == 0 and played.stars_on_offer == 3
   }
 
-  Game { rounds: levels.all.map(level => Round.new(level.puzzle)) }
+  Game { name, rounds: levels.all.map(level => Round.new(level.puzzle)) }
 }
 
 pub fn Game.round(self) -> read Round { @rounds[@level] }

@@ -1,4 +1,4 @@
-// loaves
+// loaves [NAME]
 //
 // Runs the game on the terminal until the player quits.
 import cli
@@ -7,17 +7,21 @@ import screen_io { ScreenIo }
 import terminal
 import extra/term_ui as ui
 import ./game { Game }
+import ./scribe { Name }
 import ./view
 
 // Share bread among Egyptian workers, in fewer pieces than the greedy method.
-data Options is cli.Cli {}
+data Options {
+  name: Name?,  // the scribe who is playing, or else Guest
+}
+
+Options is cli.Cli { name as "NAME" }
 
 // How long the program has to finish after a signal such as SIGTERM.
 const time_to_stop = 5s
 
 // Takes over the terminal, runs the view until it ends, and then puts the terminal back.
-fn run_on_screen() -> ui.Ending {
-  var game = Game.new()
+fn run_on_screen(edit game: Game) -> ui.Ending {
   (ending, received) = terminal.full_screen(time_to_stop, screen => with ScreenIo = screen.io() {
     ui.run(edit game, (edit draft, edit provider) => with ui.View = edit provider {
       view.show(edit draft)
@@ -30,8 +34,11 @@ fn run_on_screen() -> ui.Ending {
 }
 
 fn main() -> u8 {
-  _ = cli.read<Options>("loaves") catch e { return cli.report(e) }
-  ending = run_on_screen() catch e { return io.report(1, "loaves: can't use the terminal: {e}") }
+  options = cli.read<Options>("loaves") catch e { return cli.report(e) }
+  var game = Game.new(options.name else scribe.guest)
+  ending = run_on_screen(edit game) catch e {
+    return io.report(1, "loaves: can't use the terminal: {e}")
+  }
 
   match ending {
     :quit => 0

@@ -57,3 +57,17 @@ test "it says so if there's no terminal" {
   Terminal.attached = false
   expect main() == 1 and Log.lines.any(line => line.contains("can't use the terminal"))
 }
+
+test "the rules page gives the name as it was typed, or else Guest" {
+  run_as_written()
+  name = each<Text?>("aMIRA", none)
+  if name is some(typed) { Env.arguments = [typed] }
+  Stdin.after(1s, "q")
+  expect main() == 0 and last_screen().contains("Welcome, {name else "Guest"}! You have 0 stars.")
+}
+
+test "a bad name gets a message and status 2" {
+  run_as_written()
+  Env.arguments = [each("../Ben", "Ben Ali", "Abcdefghijklm", "")]
+  expect main() == 2 and Log.lines.any(line => line.contains("1 to 12 letters A to Z or digits"))
+}

@@ -24,8 +24,9 @@ const key_guide = [
   ("? and Q", "see this page again, or quit"),
 ]
 
-pub fn welcome() {
-  page("LOAVES FOR THE WORKERS", "Press Enter to play.", () => {
+pub fn welcome(game: Game) {
+  greeting = "Welcome, {game.name}! You have {game.stars().with_noun("star", "stars")}."
+  page("LOAVES FOR THE WORKERS", "{greeting} Press Enter to play.", () => {
     ui.column(() => for line in story { ui.label(line) })
     ui.column(
       () => for (keys, purpose) in key_guide {

@@ -177,7 +177,10 @@ pub fn Model.rows(self) -> List<Text> {
   }
 
   match @page {
-    :rules => ["LOAVES FOR THE WORKERS"]
+    :rules => [
+      "LOAVES FOR THE WORKERS",
+      "Welcome, Abcdefghijkl! You have {stars}. Press Enter to play.",
+    ]
     :finale => ["Pharaoh names you Royal Scribe!", "You earned {@stars()} of 72 stars."]
     :question => [
       "Your {stars} won't be kept for next time.",

@@ -39,7 +39,7 @@ pub fn show(edit game: Game) {
     if not has_room { return small_window(game) }
     if game.is_leaving { return pages.leaving(game) }
     match game.page {
-      :welcome => pages.welcome()
+      :welcome => pages.welcome(game)
       :puzzle => board(game, rows)
       :finale => pages.finale(game)
     }

@@ -10,7 +10,7 @@ const backspace = "\x7f"
 type Player { game: Game, session: ui.Session }
 
 fn Player.on_welcome_page(size: (Int, Int)) -> Player {
-  Player { game: Game.new(), session: ui.Session.new(size) }
+  Player { game: Game.new("Abcdefghijkl"), session: ui.Session.new(size) }
 }
 
 // Starts at the first puzzle.
