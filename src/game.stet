@@ -2,6 +2,7 @@
 import ./bread { Piece, weight }
 import ./hint { Hint, is_sound }
 import ./levels
+import ./record { Record }
 import ./round { Round, follows, is_charged_for }
 import ./scribe { Name }
 import ./share { Refusal, Share }
@@ -86,6 +87,24 @@ pub fn Game.new(take name: Name) -> Game {
   }
 
   Game { name, rounds: levels.all.map(level => Round.new(level.puzzle)) }
+}
+
+// Picks up where the record left off. Returns none if it breaks the game's rules.
+pub fn Game.restore(take name: Name, saved: Record) -> Game? {
+  Record { puzzles, level, has_seen_finale } = saved
+  if puzzles.size != levels.all.size or level >= puzzles.size { return none }
+  var rounds = List<Round>()
+  for at, progress in puzzles {
+    rounds.push(try Round.restore(levels.all[at].puzzle, progress))
+  }
+
+  if has_seen_finale and not rounds.all(played => played.is_solved()) { return none }
+  Game { name, rounds, level, has_seen_finale }
+}
+
+pub fn Game.record(self) -> Record {
+  puzzles = @rounds.map(played => played.progress())
+  Record { puzzles, level: @level, has_seen_finale: @has_seen_finale }
 }
 
 pub fn Game.round(self) -> read Round { @rounds[@level] }

@@ -40,6 +40,15 @@ fn rest_of_win(puzzle: Puzzle, cut: [Piece]) -> List<Piece>? {
   search.fill(gap, puzzle.greedy.size - 1 - cut.size, cut)
 }
 
+// Whether this advice makes sense for this puzzle, leaving aside what else was cut at the time.
+pub fn suits(advice: Hint, puzzle: Puzzle) -> Bool {
+  match advice {
+    :give(piece) => specks(piece) <= puzzle.portion and rest_of_win(puzzle, [piece]) is not none
+    :take_back(piece) => specks(piece) <= puzzle.portion
+    :already_won => true
+  }
+}
+
 pub fn advise(share: Share) -> Hint {
   claim (result is :already_won) == share.wins_with(share.pieces)
   claim is_sound(result, share)

@@ -44,6 +44,36 @@ pub fn Round.new(take puzzle: Puzzle) -> Round {
   Round { share: Share.new(puzzle) }
 }
 
+// What a scribe's record keeps of a round.
+pub data Progress { stars: Stars, pieces: List<Piece>, hints: List<Hint> }
+
+pub fn Round.progress(self) -> Progress {
+  Progress { stars: @stars, pieces: @share.pieces, hints: @hints_given }
+}
+
+// Returns none if `saved` breaks the game's rules.
+pub fn Round.restore(puzzle: Puzzle, saved: Progress) -> Round? {
+  Progress { stars, pieces, hints } = saved
+  var share = Share.new(puzzle)
+  for piece in pieces {
+    share.give(piece) catch _ { return none }
+  }
+
+  if share.standing() is :won and stars == 0 { return none }
+  for at, advice in hints {
+    if hints[..at].has(advice) or not hint.suits(advice, puzzle) { return none }
+  }
+
+  if not explains(hints, stars) { return none }
+  Round { share, stars, stars_on_offer: max(most_stars - hints.size, 1), hints_given: hints }
+}
+
+// Whether these hints can go with these stars. Only a hint from before the win costs one of them.
+fn explains(hints: [Hint], stars: Stars) -> Bool {
+  if stars == 0 { return not hints.has(:already_won) }
+  stars >= most_stars - (hints.find(:already_won) else hints.size)
+}
+
 pub fn Round.is_solved(self) -> Bool { @stars > 0 }
 
 pub fn Round.give(edit self, piece: Piece) {
