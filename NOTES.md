@@ -52,8 +52,8 @@
   they left off, with 1/2 chosen and no hint or refusal showing.
 - After a save fails, Q and each change to what the record keeps try again. Choosing a size or moving
   the map's cursor isn't such a change.
-- If the game can't make or look into its folder, it can't tell whether there's a record. It starts
-  with no stars, and says "Not saved" from the start.
+- If the game can't find or make its folder, it starts with no stars, and says "Not saved" from the
+  start. If the folder is there but can't be looked into, that counts as a record that can't be read.
 - A record breaks the rules if it has a share that couldn't be handed out, a win with no stars, fewer
   stars than its hints allow, a hint twice or one that doesn't suit its puzzle, or a finale that
   wasn't earned.

@@ -6,3 +6,15 @@ import ./round { Progress }
 pub data Record { puzzles: List<Progress>, level: Size, has_seen_finale: Bool }
 
 pub Record is Json { is_saved = true }
+
+// Whether this has every star and paid hint that `earlier` has.
+pub fn Record.keeps_stars_and_hints_of(self, earlier: Record) -> Bool {
+  @puzzles.size == earlier.puzzles.size and every at, was in earlier.puzzles {
+    @puzzles[at].stars >= was.stars and was.hints.all(advice => @puzzles[at].hints.has(advice))
+  }
+}
+
+pub fn Record.keeps_pieces_of(self, earlier: Record) -> Bool {
+  @puzzles.size == earlier.puzzles.size
+    and every at, was in earlier.puzzles { was.pieces.all(piece => @puzzles[at].pieces.has(piece)) }
+}

@@ -1,0 +1,93 @@
+// The folder of records. Each scribe has a record there, and a file that's locked while they play.
+import io
+import json
+import settings
+import ./game { Game }
+import ./record { Record }
+import ./scribe { Name }
+
+pub type Refusal = already_playing | unreadable(io.Error) | damaged(file: Text)
+
+type NowhereToSave {}
+type WouldLoseProgress {}
+
+pub shared port Desk = DeskState { holds, hold, is_own, set_own }
+
+// What one window remembers between saves.
+pub type DeskState {
+  lock: (io.File, io.Stat)? = none,
+  // What this window may have left in the record. A save that fails can leave the old or the new.
+  own: List<Record> = [],
+}
+
+pub fn DeskState.new() -> DeskState { DeskState {} }
+
+fn DeskState.holds(self, found: io.Stat) -> Bool {
+  @lock is some((_, locked)) and locked.is_same_file(found)
+}
+
+fn DeskState.hold(edit self, take file: io.File, stat: io.Stat) { @lock = (file, stat) }
+
+fn DeskState.is_own(self, found: Record) -> Bool { @own.has(found) }
+
+fn DeskState.set_own(edit self, take records: List<Record>) { @own = records }
+
+fn folder() -> Path {
+  settings.path("XDG_STATE_HOME/loaves")
+    else settings.path("LOCALAPPDATA/loaves")
+    else settings.path("HOME/.local/state/loaves")
+    else fail NowhereToSave {}
+}
+
+// The prefix keeps a scribe called Con or Aux from naming one of Windows' devices.
+fn file_of(name: Name, extension: Str) -> Path {
+  "{folder()}/scribe-{name.lower_ascii()}.{extension}"
+}
+
+// Returns the scribe's game, and whether there's somewhere to save it. Fails with a Refusal.
+pub fn open(name: Name) -> (Game, Bool) {
+  var is_locked = true
+  lock(name) catch e {
+    if e is Refusal(refusal) { fail refusal }
+    is_locked = false
+  }
+
+  // A record may turn up later, as when a disk is plugged in, so `save` looks again.
+  found = io.stat(folder()) catch _ { none }
+  if found?.kind != :folder { return (Game.new(name), false) }
+  path = file_of(name, "json") catch _ { return (Game.new(name), false) }
+  game = load(name, path) catch io.Error(reason) { fail Refusal.unreadable(reason) }
+  Desk.set_own([game.record()])
+  (game, is_locked)
+}
+
+// A window that was without the lock for a while may find another window's progress in the record,
+// so this looks before it writes.
+pub fn save(name: Name, now: Record) {
+  lock(name)
+  path = file_of(name, "json")
+  was = load(name, path).record()
+  if not now.keeps_stars_and_hints_of(was) { fail WouldLoseProgress {} }
+  if not Desk.is_own(was) and not now.keeps_pieces_of(was) { fail WouldLoseProgress {} }
+  Desk.set_own([was, now])
+  io.save(path, json.encode(now))
+}
+
+// Takes the scribe's lock, unless this window has it. One whose file was removed keeps nobody out,
+// so it's taken again. The system lets go of it however the program ends.
+fn lock(name: Name) {
+  path = file_of(name, "lock")
+  if io.stat(path) is some(found) and Desk.holds(found) { return }
+  io.make_folders(folder())
+  file = io.open_to_write(path, durable: false)
+  file.lock(0s) catch io.Error { reason: :busy, .. } { fail Refusal.already_playing }
+  stat = file.stat()
+  Desk.hold(file, stat)
+}
+
+fn load(name: Name, path: Path) -> Game {
+  if not io.exists(path) { return Game.new(name) }
+  damaged = Refusal.damaged(path.display())
+  saved = json.decode_saved<Record>(io.read(path)) catch json.Error(_) { fail damaged }
+  Game.restore(name, saved) else fail damaged
+}
