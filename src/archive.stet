@@ -4,6 +4,7 @@ import json
 import settings
 import ./game { Game }
 import ./record { Record }
+import ./saving { Records }
 import ./scribe { Name }
 
 pub type Refusal = already_playing | unreadable(io.Error) | damaged(file: Text)
@@ -44,26 +45,42 @@ fn file_of(name: Name, extension: Str) -> Path {
   "{folder()}/scribe-{name.lower_ascii()}.{extension}"
 }
 
-// Returns the scribe's game, and whether there's somewhere to save it. Fails with a Refusal.
-pub fn open(name: Name) -> (Game, Bool) {
+// Returns the scribe's game, which is marked as not saved if there's nowhere to save it.
+pub fn open(name: Name) -> Game {
   var is_locked = true
   lock(name) catch e {
     if e is Refusal(refusal) { fail refusal }
     is_locked = false
   }
 
-  // A record may turn up later, as when a disk is plugged in, so `save` looks again.
-  found = io.stat(folder()) catch _ { none }
-  if found?.kind != :folder { return (Game.new(name), false) }
-  path = file_of(name, "json") catch _ { return (Game.new(name), false) }
-  game = load(name, path) catch io.Error(reason) { fail Refusal.unreadable(reason) }
+  // A record may turn up later, as when a disk is plugged in, so `write` looks again.
+  var game = Game.new(name)
+  if find_record(name) is some(path) {
+    game = load(name, path) catch io.Error(reason) { fail Refusal.unreadable(reason) }
+  }
+
   Desk.set_own([game.record()])
-  (game, is_locked)
+  game.note_save(has_worked: is_locked)
+  game
+}
+
+// Returns where the record would be, or none if the game's folder can't be found.
+fn find_record(name: Name) -> Path? {
+  (if io.stat(folder())?.kind == :folder { file_of(name, "json") } else { none }) catch _ { none }
+}
+
+pub data OnDisk {}
+
+pub OnDisk is Records {
+  fn save(self, name: Name, saved: Record) -> Records.save {
+    write(name, saved) catch _ { return :failed }
+    :saved
+  }
 }
 
 // A window that was without the lock for a while may find another window's progress in the record,
 // so this looks before it writes.
-pub fn save(name: Name, now: Record) {
+fn write(name: Name, now: Record) {
   lock(name)
   path = file_of(name, "json")
   was = load(name, path).record()

@@ -22,7 +22,7 @@ fn record_after(actions: [Action]) -> Record {
 fn save_in_another_window(saved: Record) {
   with Desk = DeskState.new() {
     _ = open("Amira")
-    save("Amira", saved)
+    write("Amira", saved)
   }
 }
 
@@ -30,9 +30,9 @@ fn on_disk() -> Record { json.decode_saved<Record>(io.read(amiras_record)) }
 
 test "a record comes back in any case of its name, and under no other name" {
   save_in_another_window(record_after(win))
-  (game, can_save) = open("AMIRA")
-  expect can_save and game.record() == record_after(win) and game.name == "AMIRA"
-  expect open("Amir").0.record() == record_after([])
+  game = open("AMIRA")
+  expect game.is_saved and game.record() == record_after(win) and game.name == "AMIRA"
+  expect open("Amir").record() == record_after([])
 }
 
 test "XDG_STATE_HOME says where the folder goes" {
@@ -46,7 +46,7 @@ test "a scribe plays in one window at a time" {
   _ = open("Amira")
   with Desk = DeskState.new() {
     expect open("amira") fails Refusal.already_playing
-    expect open("Ben").1
+    expect open("Ben").is_saved
   }
 }
 
@@ -56,7 +56,7 @@ test "a record that's cut short anywhere is refused, and left as it is" {
   for size in 0..whole.size {
     Fs.files[amiras_record] = whole.bytes[..size]
     expect open("Amira") fails Refusal.damaged(amiras_record)
-    expect save("Amira", record_after(win)) fails Refusal.damaged(amiras_record)
+    expect write("Amira", record_after(win)) fails Refusal.damaged(amiras_record)
     expect io.read(amiras_record) == whole.bytes[..size]
   }
 }
@@ -87,17 +87,18 @@ test "with nowhere to save, a new game opens" {
     else => Fs.denied = ["/home/.local", "/home/.local/state/loaves"]
   }
 
-  expect open("Amira") == (Game.new("Amira"), false)
-  expect save("Amira", record_after(win)) fails _
+  game = open("Amira")
+  expect game.record() == record_after([]) and not game.is_saved
+  expect write("Amira", record_after(win)) fails _
 }
 
 test "a record opens even if it can't be locked, and is saved once it can be" {
   save_in_another_window(record_after(cut_a_ninth))
   Fs.denied = [amiras_lock]
-  (game, can_save) = open("Amira")
-  expect game.record() == record_after(cut_a_ninth) and not can_save
+  game = open("Amira")
+  expect game.record() == record_after(cut_a_ninth) and not game.is_saved
   Fs.denied = []
-  save("Amira", record_after(win))
+  write("Amira", record_after(win))
   expect on_disk() == record_after(win)
   with Desk = DeskState.new() { expect open("Amira") fails Refusal.already_playing }
 }
@@ -108,7 +109,7 @@ test "a window never saves over stars, hints or pieces that it hasn't seen" {
   Fs.denied = []
   theirs = record_after(each(win + [:start_over], [:hint], cut_a_ninth))
   save_in_another_window(theirs)
-  expect save("Amira", record_after([:next_level])) fails WouldLoseProgress {}
+  expect write("Amira", record_after([:next_level])) fails WouldLoseProgress {}
   expect on_disk() == theirs
 }
 
@@ -116,13 +117,13 @@ test "a window whose lock was removed doesn't save while another has the new one
   _ = open("Amira")
   io.remove(amiras_lock)
   _theirs = io.lock(amiras_lock)
-  expect save("Amira", record_after(win)) fails Refusal.already_playing
+  expect write("Amira", record_after(win)) fails Refusal.already_playing
 }
 
 test "a folder that's removed during a game is made again" {
   _ = open("Amira")
   io.remove_tree("/home/.local")
-  save("Amira", record_after(win))
+  write("Amira", record_after(win))
   expect on_disk() == record_after(win)
 }
 
@@ -130,10 +131,10 @@ test "wherever two saves fail, the next one works" {
   _ = open("Amira")
   Fs.failing_changes = [each(0..8), each(0..8)]
   for size in [9, 8] {
-    save("Amira", record_after([:digit(size), :give])) catch _ {}
+    write("Amira", record_after([:digit(size), :give])) catch _ {}
   }
 
   Fs.failing_changes = []
-  save("Amira", record_after(win))
+  write("Amira", record_after(win))
   expect on_disk() == record_after(win)
 }

@@ -58,6 +58,8 @@ pub type Game {
   pub readonly level: Size = 0,
   pub readonly selected: Piece = 2,
   pub readonly notice: Notice? = none,
+  // This is false from when a save fails until one works.
+  pub readonly is_saved: Bool = true,
   // The last key, if it began a number.
   tens: Tens? = none,
   has_seen_finale: Bool = false,
@@ -106,6 +108,8 @@ pub fn Game.record(self) -> Record {
   puzzles = @rounds.map(played => played.progress())
   Record { puzzles, level: @level, has_seen_finale: @has_seen_finale }
 }
+
+pub fn Game.note_save(edit self, has_worked: Bool) { @is_saved = has_worked }
 
 pub fn Game.round(self) -> read Round { @rounds[@level] }
 

@@ -6,7 +6,9 @@ import io
 import screen_io { ScreenIo }
 import terminal
 import extra/term_ui as ui
+import ./archive { Desk, DeskState, OnDisk }
 import ./game { Game }
+import ./saving { Records }
 import ./scribe { Name }
 import ./view
 
@@ -35,7 +37,20 @@ fn run_on_screen(edit game: Game) -> ui.Ending {
 
 fn main() -> u8 {
   options = cli.read<Options>("loaves") catch e { return cli.report(e) }
-  var game = Game.new(options.name else scribe.guest)
+  with Desk = DeskState.new() {
+    with Records = OnDisk {} { play(options.name else scribe.guest) }
+  }
+}
+
+fn play(name: Name) -> u8 {
+  var game = archive.open(name) catch refusal {
+    return match refusal {
+      :already_playing => io.report(1, "loaves: {name} is already playing in another window")
+      :unreadable(reason) => io.report(1, "loaves: can't read the record {reason}")
+      :damaged(file) => io.report(1, "loaves: the record {file} is damaged")
+    }
+  }
+
   ending = run_on_screen(edit game) catch e {
     return io.report(1, "loaves: can't use the terminal: {e}")
   }

@@ -11,6 +11,7 @@ import ./levels
 import ./loaves
 import ./pages
 import ./picker
+import ./saving
 import ./share { Share }
 import ./words
 
@@ -62,7 +63,8 @@ fn is_yes_pressed() -> Bool { ui.is_pressed(:char('y')) or ui.is_pressed(:char('
 fn read_keys(edit game: Game) {
   ui.intercept_keys(event => {
     if event is :key(key, mods) and keys.action_for(key, mods) is some(action) {
-      game.act(action, ui.elapsed())
+      now = ui.elapsed()
+      saving.change(edit game, (edit changing) => changing.act(action, now))
       return true
     }
 
@@ -77,6 +79,7 @@ fn board(game: Game, rows: Int) {
   ui.column(gap: if rows >= 24 { 1 } else { 0 }, padding: (2, 0), () => {
     ui.column(() => {
       header(game)
+      if not game.is_saved { not_saved_line() }
       ui.label(words.task(levels.all[game.level]), style: Style { bold: true })
       ui.canvas((edit frame) => loaves.draw(edit frame, share))
       workers(share)
@@ -113,6 +116,10 @@ fn header(game: Game) {
     frame.put(0, 0, left.pad_end(frame.columns), style)
     frame.put(frame.columns - right.char_count(), 0, right, style)
   })
+}
+
+fn not_saved_line() {
+  ui.label("Not saved", style: Style { color: colors.warning, bold: true }, align: :right)
 }
 
 fn workers(share: Share) {

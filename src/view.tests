@@ -2,6 +2,22 @@
 import extra/tui { Frame }
 import ./plain_game { Model }
 import ./plain_math
+import ./record { Record }
+import ./saving { Records }
+import ./scribe
+
+// Stands in for the disk.
+type FakeRecords { is_failing: Bool = false, kept: Record? = none }
+
+FakeRecords is Records {
+  fn save(edit self, _name: scribe.Name, saved: Record) -> Records.save {
+    if @is_failing { return :failed }
+    @kept = saved
+    :saved
+  }
+}
+
+with Records = FakeRecords {}
 
 const left = "\x1b[D"
 const right = "\x1b[C"
@@ -231,6 +247,17 @@ test "the longest hint fits the smallest window" {
   expect player.press("24\rh").text().contains("Press Backspace to take back 1/24.")
 }
 
+test "the puzzle says Not saved from when a save fails until one works" {
+  var player = Player.new((least_columns, least_rows))
+  expect not player.press("4\r").text().contains("Not saved")
+  Records.is_failing = true
+  expect player.press("5\r").text().contains("Not saved") and player.game.stars() == 3
+  Records.is_failing = false
+  expect player.press("{right}\r").text().contains("Not saved")  // That piece is refused.
+  expect not player.press(each("n", "p", "u", "r", "h")).text().contains("Not saved")
+  expect Records.kept == player.game.record()
+}
+
 test "Q quits" {
   var player = Player.new()
   _ = player.press(each("q", "Q"))
@@ -376,6 +403,7 @@ test "every loaf and every worker is drawn, and a win leaves no bread" {
 }
 
 test "the puzzle with the most loaves fits at any height" {
+  Records.is_failing = each(false, true)  // The warning takes a row.
   var player = Player.new((76, each(20..=40)))
   frame = player.press("p")
   expect whole_loaves(frame) == 34

@@ -1,0 +1,104 @@
+// These tests run the real main again and again, on a simulated machine that begins with no
+// records.
+import extra/tui
+import server/scenarios { HostProcess, becomes_true, read_file, start_command, write_file }
+import ./main as program
+
+fn on_new_machine(scene: fn()) {
+  scenarios.run(program.main, autostart: false, settings: ["HOME=/home"], scene)
+}
+
+const amiras_record = "/home/.local/state/loaves/scribe-amira.json"
+
+fn screen_of(window: HostProcess) -> Text {
+  var screen = tui.Pane.new(80, 24, 0)
+  _ = screen.push(window.terminal_output().bytes)
+  screen.frame(0).text()
+}
+
+// Types the keys, and waits for the screen to show `expected`.
+fn press(window: HostProcess, keys: Str, expected: Str) {
+  window.type_text(keys)
+  _ = becomes_true(1s, () => screen_of(window).contains(expected))
+  expect screen_of(window).contains(expected)
+}
+
+// Checks the stars on the rules page, and leaves it.
+fn start(name: Str, stars: Int) -> HostProcess {
+  window = start_command(name, has_terminal: true)
+  press(window, "", "Welcome, {if name == "" { "Guest" } else { name }}! You have {stars} star")
+  press(window, "\r", "Your share:")
+  window
+}
+
+fn interrupt(window: HostProcess, keys: Str) {
+  window.type_text("{keys}\x03")
+  expect window.wait_for_exit(1s) == 130
+}
+
+// Returns the one line that it printed.
+fn start_refused(name: Str) -> Text {
+  ended = scenarios.run_command(name, has_terminal: true)
+  said = ended.stdout + ended.stderr
+  expect ended.exit_code == 1 and said.lines().size == 1
+  said
+}
+
+test "killing the game doesn't refund a hint, or block the next game" with scenarios {
+  on_new_machine(() => {
+    first = start("", stars: 0)
+    press(first, "h", "Hint: hand out 1/4")
+    first.signal(:kill)
+
+    second = start("", stars: 0)
+    expect screen_of(second).contains("Worth 2 stars") and not screen_of(second).contains("Hint:")
+    press(second, "h", "Hint: hand out 1/4")
+    expect screen_of(second).contains("Worth 2 stars")
+    press(second, "\r5\r", "Solved ★★☆")
+  })
+}
+
+test "pieces come back in the order that they were cut" with scenarios {
+  on_new_machine(
+    () => for (name, first, last, short) in [("", 6, 9, "17/60"), ("Ben", 9, 6, "61/180")] {
+      interrupt(start(name, stars: 0), "{first}\r{last}\r")
+      window = start(name, stars: 0)
+      expect screen_of(window).contains("1/{first} + 1/{last}")
+      press(window, "\x7f", "You took back 1/{last}.")
+      expect screen_of(window).contains("short by {short} of")
+    }
+  )
+}
+
+test "a damaged record is named and left as it is, and others can still play" with scenarios {
+  on_new_machine(() => {
+    interrupt(start("Amira", stars: 0), "4\r5\r")
+    whole = read_file(amiras_record) else panic("it wasn't saved")
+    for damaged in [whole[..whole.size / 2], "", "bread"] {
+      write_file(amiras_record, damaged)
+      expect start_refused("Amira").contains(amiras_record) and read_file(amiras_record) == damaged
+    }
+
+    press(start("Ben", stars: 0), "4\r5\r", "★ 3")
+  })
+}
+
+test "whatever fails, what was shown as saved comes back" with scenarios {
+  set_time_limit(120s)
+  on_new_machine(() => {
+    window = start("Amira", stars: 0)
+    press(window, "4\r", "short by 1/5")
+    simulate(() => {
+      window.type_text("5\r")
+      scenarios.wait(1s)
+    })
+
+    seen = screen_of(window)
+    scenarios.power_loss()
+    again = start_command("Amira", has_terminal: true)
+    press(again, "\r", "1/4")
+    if seen.contains("★ 3") and not seen.contains("Not saved") {
+      expect screen_of(again).contains("★ 3") and screen_of(again).contains("1/4 + 1/5")
+    }
+  })
+}
