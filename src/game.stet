@@ -60,6 +60,8 @@ pub type Game {
   pub readonly notice: Notice? = none,
   // This is false from when a save fails until one works.
   pub readonly is_saved: Bool = true,
+  // The stars that the record had when it was last read or saved.
+  pub readonly saved_stars: Int = 0,
   // The last key, if it began a number.
   tens: Tens? = none,
   has_seen_finale: Bool = false,
@@ -101,7 +103,7 @@ pub fn Game.restore(take name: Name, saved: Record) -> Game? {
   }
 
   if has_seen_finale and not rounds.all(played => played.is_solved()) { return none }
-  Game { name, rounds, level, has_seen_finale }
+  Game { name, rounds, level, has_seen_finale, saved_stars: rounds.sum(played => played.stars) }
 }
 
 pub fn Game.record(self) -> Record {
@@ -109,7 +111,12 @@ pub fn Game.record(self) -> Record {
   Record { puzzles, level: @level, has_seen_finale: @has_seen_finale }
 }
 
-pub fn Game.note_save(edit self, has_worked: Bool) { @is_saved = has_worked }
+pub fn Game.note_save(edit self, has_worked: Bool) {
+  @is_saved = has_worked
+  if has_worked { @saved_stars = @stars() }
+}
+
+pub fn Game.unsaved_stars(self) -> Int { @stars() - @saved_stars }
 
 pub fn Game.round(self) -> read Round { @rounds[@level] }
 
@@ -217,21 +224,17 @@ pub fn Game.end_number(edit self) {
   @tens = none
 }
 
-spec fn Game.has_stars_at_stake(self) -> Bool {
-  @page is not :finale and @rounds.any(played => played.stars > 0)
-}
-
-// Returns whether to quit now. Q is beside the digits and stars aren't saved, so a player who has
-// some is asked instead, however often it comes.
+// Returns whether to quit now. Q is beside the digits, so a player who has stars that aren't saved
+// is asked instead, however often it comes.
 pub fn Game.ask_to_quit(edit self) -> Bool {
-  claim result == (old @page is :finale or old @rounds.all(played => played.stars == 0))
+  claim result == ((old self).stars() == old @saved_stars)
   claim if not result { @is_leaving }
   claim @rounds == old @rounds and @level == old @level and @page == old @page
 
   // No number of Qs loses the stars, since each leaves the player as safe from the next.
-  claim if (old self).has_stars_at_stake() { not result and @has_stars_at_stake() }
+  claim if (old self).unsaved_stars() > 0 { not result and @unsaved_stars() > 0 }
 
-  if @stars() == 0 or @page is :finale { return true }
+  if @unsaved_stars() == 0 { return true }
   @is_leaving = true
   @tens = none
   false

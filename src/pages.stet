@@ -54,8 +54,9 @@ pub fn finale(game: Game) {
 
 pub fn leaving(game: Game) {
   page("LEAVING ALREADY?", "Press Y to quit, or Enter to keep playing.", () => {
-    stars = game.stars().with_noun("star", "stars")
+    stars = game.unsaved_stars().with_noun("star", "stars")
     ui.label("Your {stars} won't be kept for next time.", align: :center)
+    ui.label("That's what you've won since the game was last able to save.", align: :center)
   })
 }
 

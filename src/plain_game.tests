@@ -11,6 +11,13 @@ const answers: List<Answers> = levels.all.map(level => Answers {
 })
 
 data Progress { pieces: List<Int> = [], stars: Int = 0, hints: Set<Text> = Set() }
+
+data Record {
+  progress: List<Progress> = List.filled(24, Progress {}),
+  level: Int = 0,
+  has_seen_finale: Bool = false,
+}
+
 pub type Page = rules | puzzle | finale | question
 
 pub type Model {
@@ -19,6 +26,9 @@ pub type Model {
   pub readonly selected: Int = 2,
   pub readonly has_quit: Bool = false,
   pub is_window_small: Bool = false,
+  pub is_saving_failing: Bool = false,
+  pub readonly is_saved: Bool = true,
+  record: Record = Record {},
   level: Int = 0,
   progress: List<Progress> = List.filled(24, Progress {}),
   notice: Text = "",
@@ -40,14 +50,39 @@ pub fn Model.wait(edit self, pause: Duration) {
   if @typed == "2" and @since_last_key > 1500ms { @typed = "" }
 }
 
+// The game ends, however that may be, and starts again.
+pub fn Model.restart(edit self) {
+  Record { progress, level, has_seen_finale } = @record
+  (record, is_saving_failing) = (@record, @is_saving_failing)
+  self = Model { page: :rules, progress, level, has_seen_finale, record, is_saving_failing }
+}
+
+fn Model.to_keep(self) -> Record {
+  Record { progress: @progress, level: @level, has_seen_finale: @has_seen_finale }
+}
+
+fn Model.save(edit self) {
+  @is_saved = not @is_saving_failing
+  if @is_saved { @record = @to_keep() }
+}
+
+fn Model.unsaved_stars(self) -> Int { @stars() - @record.progress.sum(played => played.stars) }
+
 // The arrows are '<' and '>'. Where several pieces lead to a win, a hint may suggest any of them,
 // so `suggested` is the one that the game chose. The model only goes along with a good one.
 pub fn Model.press(edit self, key: Char, suggested: Int) {
+  before = @to_keep()
+  @answer(key, suggested)
+  if @to_keep() != before { @save() }
+}
+
+fn Model.answer(edit self, key: Char, suggested: Int) {
   if @is_window_small and key != 'q' and @page is not :question { return }
   earlier = replace(edit @typed, "")
   @since_last_key = 0s
   if key == 'q' {
-    @has_quit = @stars() == 0 or @page is :finale
+    if not @is_saved { @save() }
+    @has_quit = @unsaved_stars() == 0
     if @page is not :question { @page_before_question = replace(edit @page, :question) }
     return
   }
@@ -168,9 +203,10 @@ fn Model.rank(self) -> Text {
 // Rows that the screen has to have, in this order, with one space between words.
 pub fn Model.rows(self) -> List<Text> {
   stars = @stars().with_noun("star", "stars")
+  unsaved = @unsaved_stars().with_noun("star", "stars")
   if @is_window_small {
     if @page is :question {
-      return ["Press Y to quit and lose your {stars}, or Enter to keep playing."]
+      return ["Press Y to quit and lose your {unsaved}, or Enter to keep playing."]
     }
 
     return ["Please make the window at least 76 by 20, or press Q to quit."]
@@ -183,7 +219,7 @@ pub fn Model.rows(self) -> List<Text> {
     ]
     :finale => ["Pharaoh names you Royal Scribe!", "You earned {@stars()} of 72 stars."]
     :question => [
-      "Your {stars} won't be kept for next time.",
+      "Your {unsaved} won't be kept for next time.",
       "Press Y to quit, or Enter to keep playing.",
     ]
     :puzzle => [@header(), @share_row(), @standing(), @notice, @ticks(), sizes_row]

@@ -14,6 +14,12 @@ pub fn change(edit game: Game, make: fn(edit Game)) {
   if game.record() != before { save(edit game) }
 }
 
+// Returns whether to quit now, after trying again if the last save failed.
+pub fn ask_to_quit(edit game: Game) -> Bool {
+  if not game.is_saved { save(edit game) }
+  game.ask_to_quit()
+}
+
 fn save(edit game: Game) {
   game.note_save(has_worked: Records.save(game.name, game.record()) is :saved)
 }

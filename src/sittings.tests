@@ -2,7 +2,9 @@
 // records.
 import extra/tui
 import server/scenarios { HostProcess, becomes_true, read_file, start_command, write_file }
+import ./levels
 import ./main as program
+import ./plain_math
 
 fn on_new_machine(scene: fn()) {
   scenarios.run(program.main, autostart: false, settings: ["HOME=/home"], scene)
@@ -36,12 +38,63 @@ fn interrupt(window: HostProcess, keys: Str) {
   expect window.wait_for_exit(1s) == 130
 }
 
+fn quit(window: HostProcess, keys: Str) {
+  window.type_text("{keys}q")
+
+  // Each key may be a change to save, and the simulated disk takes time.
+  expect window.wait_for_exit(1s + 50ms * keys.size) == 0
+}
+
 // Returns the one line that it printed.
 fn start_refused(name: Str) -> Text {
   ended = scenarios.run_command(name, has_terminal: true)
   said = ended.stdout + ended.stderr
   expect ended.exit_code == 1 and said.lines().size == 1
   said
+}
+
+test "a scribe comes back to where they left off, and Guest starts afresh" with scenarios {
+  on_new_machine(() => {
+    quit(start("Amira", stars: 0), "4\r5\rn7\r")
+    window = start("AMIRA", stars: 3)
+    expect ["Puzzle 2 of", "1/7 ", "short by 1/4 of"].all(text => screen_of(window).contains(text))
+    press(window, "p", "Puzzle 1 of 24 · Solved ★★★")
+    expect screen_of(window).contains("1/4 + 1/5")
+
+    guest = screen_of(start("", stars: 0))
+    expect guest.contains("Puzzle 1 of") and guest.contains("is owed 9/20")
+  })
+}
+
+test "different scribes play at once, but one scribe doesn't play twice" with scenarios {
+  on_new_machine(() => {
+    amira = start("Amira", stars: 0)
+    expect start_refused("amira").contains("amira is already playing")
+    ben = start("Ben", stars: 0)
+    simulate(only: [], () => {
+      amira.type_text("4\r5\r")
+      quit(ben, "4\r5\rn4\r7\r")
+      quit(amira, "")
+    })
+
+    _ = (start("Amira", stars: 3), start("Ben", stars: 6))
+  })
+}
+
+test "the finale is shown once, even if that's in a later sitting" with scenarios {
+  set_time_limit(120s)
+  on_new_machine(() => {
+    wins = levels.all.map(level => plain_math.wins(level.puzzle.loaves, level.puzzle.workers)[0])
+    quit(start("", stars: 0), wins.map(win => win.map(size => "{size}\r").join("")).join("n"))
+
+    second = start("", stars: 72)
+    press(second, "n", "THE PYRAMID IS FINISHED")
+    quit(second, "")
+
+    third = start("", stars: 72)
+    expect screen_of(third).contains("Puzzle 24 of")
+    press(third, "n", "Puzzle 1 of")
+  })
 }
 
 test "killing the game doesn't refund a hint, or block the next game" with scenarios {
@@ -72,7 +125,7 @@ test "pieces come back in the order that they were cut" with scenarios {
 
 test "a damaged record is named and left as it is, and others can still play" with scenarios {
   on_new_machine(() => {
-    interrupt(start("Amira", stars: 0), "4\r5\r")
+    quit(start("Amira", stars: 0), "4\r5\r")
     whole = read_file(amiras_record) else panic("it wasn't saved")
     for damaged in [whole[..whole.size / 2], "", "bread"] {
       write_file(amiras_record, damaged)

@@ -31,7 +31,7 @@ pub fn show(edit game: Game) {
   claim before Game.ask_to_quit(_) { last is_quit_pressed returned true }
 
   if game.is_leaving and is_yes_pressed() { ui.quit() }
-  if is_quit_pressed() and game.ask_to_quit() { ui.quit() }
+  if is_quit_pressed() and saving.ask_to_quit(edit game) { ui.quit() }
   ui.with_size((columns, rows) => {
     has_room = columns >= least_columns and rows >= least_rows
 
@@ -49,7 +49,7 @@ pub fn show(edit game: Game) {
 
 fn small_window(game: Game) {
   if game.is_leaving {
-    stars = game.stars().with_noun("star", "stars")
+    stars = game.unsaved_stars().with_noun("star", "stars")
     ui.text("Press Y to quit and lose your {stars}, or Enter to keep playing.")
   } else {
     ui.text("Please make the window at least {least_columns} by {least_rows}, or press Q to quit.")

@@ -7,7 +7,7 @@ import ./saving { Records }
 import ./scribe
 
 // Stands in for the disk.
-type FakeRecords { is_failing: Bool = false, kept: Record? = none }
+shared type FakeRecords { is_failing: Bool = false, kept: Record? = none }
 
 FakeRecords is Records {
   fn save(edit self, _name: scribe.Name, saved: Record) -> Records.save {
@@ -34,6 +34,12 @@ fn Player.new(size: (Int, Int) = (80, 24)) -> Player {
   var player = Player.on_welcome_page(size)
   player.game.act(:give, 0s)
   player
+}
+
+// Q asks only about stars that aren't saved, so the tests of its question begin like this.
+fn Player.unable_to_save() -> Player {
+  Records.is_failing = true
+  Player.new()
 }
 
 fn Player.press(edit self, typed: Str) -> Frame {
@@ -264,8 +270,24 @@ test "Q quits" {
   expect player.session.has_quit()
 }
 
-test "Q asks first if there are stars to lose" {
+test "Q quits at once if the stars are saved, even if the pieces aren't" {
   var player = Player.new()
+  _ = player.press("4\r5\r")
+  Records.is_failing = each(false, true)
+  _ = player.press("n4\rq")
+  expect player.session.has_quit()
+}
+
+test "Q tries to save again, even while its question shows" {
+  var player = Player.unable_to_save()
+  _ = player.press(each("4\r5\r", "4\r5\rq", "h"))
+  Records.is_failing = false
+  _ = player.press("q")
+  expect player.session.has_quit() and Records.kept == player.game.record()
+}
+
+test "Q asks first if there are stars to lose" {
+  var player = Player.unable_to_save()
   expect player.press("4\r5\rq").text().contains("Your 3 stars won't be kept")
   expect player.press("\r").text().contains("You beat") and not player.session.has_quit()
   _ = player.press(each("qy", "QY"))
@@ -274,18 +296,19 @@ test "Q asks first if there are stars to lose" {
 
 test "withdrawing the question returns to the rules, if Q was pressed there" {
   var pair = Pair {}
+  pair.set_saving_fails(true)
   pair.press("4\r5\r?q\r")
   expect pair.player.press("").text().contains("No size may be used twice")
 }
 
 test "holding Q down doesn't answer its own question" {
-  var player = Player.new()
+  var player = Player.unable_to_save()
   screen = player.press("4\r5\r{"q".repeat(30)}").text()
   expect not player.session.has_quit() and screen.contains("Your 3 stars won't be kept")
 }
 
 test "Y answers the question, N withdraws it, and Y does nothing at other times" {
-  var player = Player.new()
+  var player = Player.unable_to_save()
   won = player.press("4\r5\r").text()
   expect player.press("y").text() == won and not player.session.has_quit()
   expect player.press("q".repeat(30)).text().contains("Press Y to quit, or Enter to keep playing.")
@@ -296,7 +319,7 @@ test "Y answers the question, N withdraws it, and Y does nothing at other times"
 }
 
 test "in a window that's too small, Y quits only while the question shows" {
-  var player = Player.new()
+  var player = Player.unable_to_save()
   _ = player.press("4\r5\r")
   player.session.resize((60, 15))
   question = player.press("q").text()
@@ -314,7 +337,7 @@ test "in a window of any size, Q keeps asking, Enter withdraws the question and 
   rows: u8,
 ) {
   set_time_limit(120s)
-  var player = Player.new()
+  var player = Player.unable_to_save()
   _ = player.press("4\r5\r")
   won = player.game
   player.session.resize((Int(columns), Int(rows)))
@@ -329,7 +352,7 @@ test "in a window of any size, Q keeps asking, Enter withdraws the question and 
 test "other keys leave the question showing" {
   // A letter, Up, Escape, Ctrl-Y, Alt-Y and a pasted Y.
   key = each("x", "\x1b[A", "\x1b", "\x19", "\x1by", "\x1b[200~y\x1b[201~")
-  var player = Player.new()
+  var player = Player.unable_to_save()
   _ = player.press("4\r5\r")
   player.session.resize(each((80, 24), (60, 15)))
   _ = player.press("q{key}")
@@ -337,7 +360,7 @@ test "other keys leave the question showing" {
 }
 
 test "Enter withdraws the question in a window that's too small" {
-  var player = Player.new()
+  var player = Player.unable_to_save()
   _ = player.press("4\r5\r")
   player.session.resize((60, 15))
   expect player.press("q\r").text().contains("Please make the window")
@@ -351,7 +374,7 @@ test "Q quits in a window that's too small" {
 }
 
 test "Q asks first in a window that's too small, if there are stars to lose" {
-  var player = Player.new()
+  var player = Player.unable_to_save()
   _ = player.press("4\r5\r")
   player.session.resize(each((40, 10), (75, 24), (80, 19), (20, 5)))
   expect player.press(each("q", "Q")).text().words().list().join(" ")
@@ -362,7 +385,7 @@ test "Q asks first in a window that's too small, if there are stars to lose" {
 }
 
 test "a player who was asked in a small window can make it bigger and keep playing" {
-  var player = Player.new()
+  var player = Player.unable_to_save()
   _ = player.press("4\r5\r")
   player.session.resize((40, 10))
   expect player.press("q").text().words().list().join(" ")
@@ -549,6 +572,23 @@ fn Pair.wait(edit self, pause: Duration) {
   expect_agreement(@player.wait(pause), @model)
 }
 
+fn Pair.set_saving_fails(edit self, is_failing: Bool) {
+  Records.is_failing = is_failing
+  @model.is_saving_failing = is_failing
+}
+
+// Drops the game, whether or not it has quit, and starts again from what was saved.
+fn Pair.restart(edit self) {
+  @player = Player.on_welcome_page((76, 20))
+  if Records.kept is some(saved) {
+    @player.game = Game.restore(@player.game.name, saved) else panic("its own record was refused")
+  }
+
+  @model.restart()
+  expect_agreement(@player.press(""), @model)
+  @press("\r")
+}
+
 // Shrinks the window by a row, types there, and puts it back.
 fn Pair.press_in_small_window(edit self, typed: Str) {
   @set_rows(19)
@@ -568,6 +608,7 @@ fn expect_agreement(frame: Frame, model: Model) {
   expect rows_of(frame).filter(row => row != "" and wanted.has(row))
     == wanted.filter(row => row != "")
   if model.is_window_small or model.page is not :puzzle { return }
+  expect frame.text().contains("Not saved") != model.is_saved
 
   // These rows are counted from the bottom, above the line of keys.
   expect rows_of(frame)[frame.rows - 4] == wanted[3]
@@ -583,14 +624,21 @@ fn Pair.win(edit self) {
 test "the rank and the stars are right at every step of a whole game" {
   var pair = Pair {}
   for level in 0..24 {
+    if level == 23 { pair.set_saving_fails(true) }
     pair.press(["", "h", "h\rh", "24\r23\rhuhuh"][level % 4])
     pair.win()
     pair.press("hn")
   }
 
   expect pair.model.page is :finale
-  pair.press(each("q", "yq", "\rnnq\rqqy"))
+  pair.press("qq\r")
+  expect pair.model.page is :finale
+  (is_failing, typed) = each((false, "q"), (false, "yq"), (true, "\rnnq\rqqy"))
+  pair.set_saving_fails(is_failing)
+  pair.press(typed)
   expect pair.model.has_quit
+  pair.restart()
+  pair.press("n")
 }
 
 test "R clears the puzzle on the screen, and no other" {
@@ -606,6 +654,7 @@ test "the size that's named is the one that went back" {
 
 test "a digit from before the question about quitting doesn't join one after it" {
   var pair = Pair {}
+  pair.set_saving_fails(true)
   pair.press("4\r5\r1q\r2")
   expect pair.player.game.selected == 2
 }
@@ -633,6 +682,7 @@ fn key_chosen_by(choice: u8) -> Text { "{Char(every_key[choice % every_key.size]
 test "every key does to the question about quitting what the plain model does" {
   set_time_limit(120s)
   var pair = Pair {}
+  pair.set_saving_fails(true)
   pair.press("4\r5\r")
   typed = "q{Char(every_key[each(0..every_key.size)])}{each("q", "y", "u")}"
   if each(true, false) { pair.press_in_small_window(typed) } else { pair.press(typed) }
@@ -649,12 +699,19 @@ type Move =
   | wait(tenths_of_a_second: u8)
   | type_slowly(bread.Piece, tenths_of_a_second: u8)
   | in_small_window(u8, u8)
+  | set_saving_fails(Bool)
+  | restart
 
 type Moves = List<Move> where it.size <= 25
 
-test "whatever is played, the screen agrees with the plain model" (start: u8, moves: Moves) {
+test "whatever is played, the screen agrees with the plain model" (
+  start: u8,
+  is_failing_at_first: Bool,
+  moves: Moves,
+) {
   set_time_limit(120s)
   var pair = Pair {}
+  pair.set_saving_fails(is_failing_at_first)
   pair.press(if start % 24 < 12 { "n".repeat(start % 24) } else { "p".repeat(24 - start % 24) })
   for move in moves {
     match move {
@@ -669,6 +726,8 @@ test "whatever is played, the screen agrees with the plain model" (start: u8, mo
       :next => pair.press("n")
       :in_small_window(first, second) =>
         pair.press_in_small_window(key_chosen_by(first) + key_chosen_by(second))
+      :set_saving_fails(is_failing) => pair.set_saving_fails(is_failing)
+      :restart => pair.restart()
       :wait(tenths) => pair.wait(100ms * tenths)
       :type_slowly(size, tenths) => for digit in "{size}".chars {
         pair.press("{digit}")

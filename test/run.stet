@@ -2,6 +2,7 @@
 //
 // This plays only the first puzzle. Whole screens are tested in src/view.tests.
 import exec
+import io
 import net
 import settings
 import tasks
@@ -39,6 +40,10 @@ fn main() {
   _ = tasks.sleep(3s)
   terminal.add("3\r9\r".bytes)
   wait_for(terminal, edit screen, "still short by 1/180")
+
+  // A file in place of the game's folder makes saving fail, so that Q has stars to ask about.
+  io.rename("loaves", "moved")
+  io.save("loaves", "")
   terminal.add("r4\rh\r".bytes)
   wait_for(terminal, edit screen, "You beat the greedy method")
   terminal.add("q".repeat(30).bytes)
