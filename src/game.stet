@@ -31,8 +31,11 @@ pub type Action =
   | next_level
   | previous_level
   | help
+  | show_map
 
-pub type Page = welcome | puzzle | finale
+pub type MapAction = | go_back
+
+pub type Page = welcome | puzzle | finale | map(cursor: Size)
 
 // The answer to the player's last key.
 pub type Notice = refused(Piece, Refusal) | hinted(Hint) | took_back(Piece) | nothing_to_take_back
@@ -73,6 +76,8 @@ pub type Game {
   // A notice never outlives the share that it's about, and a hint's piece stays selected.
   claim if @notice is some(shown) { is_true_of(shown, @rounds[@level].share) }
   claim if @notice is some(:hinted(:give(piece) | :take_back(piece))) { @selected == piece }
+
+  claim if @page is :map(cursor) { cursor < @rounds.size }
 
   // The finale has to be earned.
   claim if @page is :finale { @rounds.all(played => played.stars > 0) }
@@ -214,6 +219,16 @@ pub fn Game.act(edit self, action: Action, now: Duration) {
     :next_level => @go_on()
     :previous_level => @go_to(@level - 1)
     :help => @page = :welcome
+    :show_map => @page = :map(@level)
+  }
+}
+
+// While this is true, keys go to `act_on_map` and not to `act`.
+pub fn Game.is_on_map(self) -> Bool { @page is :map(_) and not @is_leaving }
+
+pub fn Game.act_on_map(edit self, action: MapAction) {
+  match action {
+    :go_back => @page = :puzzle
   }
 }
 

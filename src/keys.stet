@@ -1,6 +1,6 @@
 // What each key does.
 import extra/tui { Key, Mods }
-import ./game { Action }
+import ./game { Action, MapAction }
 
 // Letters work in either case, since Caps Lock is easy to hit.
 pub fn action_for(key: Key, mods: Mods) -> Action? {
@@ -17,8 +17,18 @@ pub fn action_for(key: Key, mods: Mods) -> Action? {
     :char('h' | 'H') => :hint
     :char('n' | 'N') => :next_level
     :char('p' | 'P') => :previous_level
+    :char('m' | 'M') => :show_map
     :char('?') => :help
     :char(char) => :digit(try char.to_digit(10))
+    else => none
+  }
+}
+
+pub fn map_action_for(key: Key, mods: Mods) -> MapAction? {
+  if mods is not :plain { return none }
+
+  match key {
+    :escape | :char('m' | 'M') => :go_back
     else => none
   }
 }

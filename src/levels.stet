@@ -3,6 +3,8 @@ import ./puzzle { Puzzle }
 
 pub data Level { place: Text, crew: Text, puzzle: Puzzle }
 
+pub const per_place = 6
+
 // This is worked out when the program is built, so a puzzle that can't be won stops the build.
 pub const all: List<Level> = [
   // Two pieces win.

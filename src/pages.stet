@@ -21,6 +21,7 @@ const key_guide = [
   ("Backspace or U", "take a piece back, or R for all of them"),
   ("H", "ask for a hint, which costs a star"),
   ("N and P", "go to the next or the previous puzzle"),
+  ("M", "see all the puzzles on a map"),
   ("? and Q", "see this page again, or quit"),
 ]
 

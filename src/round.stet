@@ -76,6 +76,10 @@ fn explains(hints: [Hint], stars: Stars) -> Bool {
 
 pub fn Round.is_solved(self) -> Bool { @stars > 0 }
 
+pub fn Round.is_begun(self) -> Bool {
+  not @is_solved() and not (@share.pieces.is_empty() and @hints_given.is_empty())
+}
+
 pub fn Round.give(edit self, piece: Piece) {
   // Stars come from a win and from nothing else, and they're never taken away.
   claim if old @stars > 0 { @stars == old @stars }

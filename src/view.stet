@@ -1,6 +1,6 @@
 // What the screen shows.
 import extra/term_ui as ui
-import extra/tui { Run, Style }
+import extra/tui { Key, Mods, Run, Style }
 import ./bars
 import ./bread
 import ./colors
@@ -9,6 +9,7 @@ import ./game { Game, Notice }
 import ./keys
 import ./levels
 import ./loaves
+import ./map
 import ./pages
 import ./picker
 import ./saving
@@ -42,6 +43,7 @@ pub fn show(edit game: Game) {
     match game.page {
       :welcome => pages.welcome(game)
       :puzzle => board(game, rows)
+      :map(cursor) => map_page(game, cursor)
       :finale => pages.finale(game)
     }
   })
@@ -62,15 +64,24 @@ fn is_yes_pressed() -> Bool { ui.is_pressed(:char('y')) or ui.is_pressed(:char('
 
 fn read_keys(edit game: Game) {
   ui.intercept_keys(event => {
-    if event is :key(key, mods) and keys.action_for(key, mods) is some(action) {
-      now = ui.elapsed()
-      saving.change(edit game, (edit changing) => changing.act(action, now))
-      return true
-    }
-
+    if event is :key(key, mods) and press(edit game, key, mods) { return true }
     game.end_number()
     false
   })
+}
+
+// Returns whether the key has an action.
+fn press(edit game: Game, key: Key, mods: Mods) -> Bool {
+  if game.is_on_map() {
+    action = keys.map_action_for(key, mods) else return false
+    saving.change(edit game, (edit changing) => changing.act_on_map(action))
+  } else {
+    action = keys.action_for(key, mods) else return false
+    now = ui.elapsed()
+    saving.change(edit game, (edit changing) => changing.act(action, now))
+  }
+
+  true
 }
 
 // The loaves take all the rows that the rest leaves.
@@ -78,8 +89,7 @@ fn board(game: Game, rows: Int) {
   share = game.share()
   ui.column(gap: if rows >= 24 { 1 } else { 0 }, padding: (2, 0), () => {
     ui.column(() => {
-      header(game)
-      if not game.is_saved { not_saved_line() }
+      header(game, puzzle_title(game))
       ui.label(words.task(levels.all[game.level]), style: Style { bold: true })
       ui.canvas((edit frame) => loaves.draw(edit frame, share))
       workers(share)
@@ -95,31 +105,46 @@ fn board(game: Game, rows: Int) {
         height: :fixed(picker.height),
         (edit frame) => picker.draw(edit frame, share, game.selected),
       )
-      key_line([
-        ("←→", "size"),
-        ("Enter", "hand out"),
-        ("Backspace", "take back"),
-        ("H", "hint"),
-        ("N", "next"),
-        ("?", "help"),
-      ])
     })
   })
+
+  // This needs the whole width of the smallest window.
+  key_line([
+    ("←→", "size"),
+    ("Enter", "hand out"),
+    ("Backspace", "take back"),
+    ("H", "hint"),
+    ("N", "next"),
+    ("M", "map"),
+    ("?", "help"),
+  ])
 }
 
-fn header(game: Game) {
+fn map_page(game: Game, cursor: Int) {
+  ui.column(padding: (2, 0), () => {
+    header(game, "{game.name}'s map · {game.solved_count()} of {game.rounds.size} solved")
+    ui.canvas((edit frame) => map.draw(edit frame, game, cursor))
+  })
+
+  key_line([("M or Esc", "go back"), ("Q", "quit")])
+}
+
+fn puzzle_title(game: Game) -> Text {
   place = levels.all[game.level].place
-  left = " {place} · Puzzle {game.level + 1} of {game.rounds.size} · {words.score(game.round())}"
+  "{place} · Puzzle {game.level + 1} of {game.rounds.size} · {words.score(game.round())}"
+}
+
+fn header(game: Game, title: Str) {
   right = "{words.rank(game.solved_count())} · ★ {game.stars()} "
   ui.canvas(height: :fixed(1), (edit frame) => {
     style = Style { color: colors.crust, reverse: true }
-    frame.put(0, 0, left.pad_end(frame.columns), style)
+    frame.put(0, 0, " {title}".pad_end(frame.columns), style)
     frame.put(frame.columns - right.char_count(), 0, right, style)
   })
-}
 
-fn not_saved_line() {
-  ui.label("Not saved", style: Style { color: colors.warning, bold: true }, align: :right)
+  if not game.is_saved {
+    ui.label("Not saved ", style: Style { color: colors.warning, bold: true }, align: :right)
+  }
 }
 
 fn workers(share: Share) {

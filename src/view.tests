@@ -454,6 +454,7 @@ test "a screen of any size can be drawn" (columns: u8, rows: u8) {
   var player = Player.new((Int(columns), Int(rows)))
   _ = player.press("3\r9\rh")
   _ = player.press("?")
+  _ = player.press("\rm")
 }
 
 test "a win earns three stars, less one for each hint, but never none" {
@@ -503,6 +504,59 @@ test "the workers cheer only for a win, and keep moving" {
   first = player.press("4\r5\r").text()
   player.session.advance(cheering_beat)
   expect first.contains("Y  Y") and player.press("").text() != first
+}
+
+// The rows of the map's tablets, without their edges or the pictures beside them.
+fn tablets_in(frame: Frame) -> List<Text> {
+  margin = (frame.columns - 72) / 2 + 12
+  frame.text()
+    .lines()
+    .filter(line => ["╮", "│", "╯"].any(edge => line.contains(edge)))
+    .map(line => {
+      var writing = ""
+      for char in line.char_list()[margin..] {
+        writing.push_char(if "╭╮╰╯─│╔╗╚╝═║".contains("{char}") { ' ' } else { char })
+      }
+
+      writing.words().list().join(" ")
+    })
+}
+
+test "the map shows every puzzle, its stars, what's begun and the cursor" {
+  var player = Player.new(each((76, 20), (80, 24), (121, 40)))
+  Records.is_failing = each(false, true)
+  frame = player.press("4\r5\rnh{each("m", "M")}")
+  tablets = tablets_in(frame)
+  expect tablets[..4]
+    == ["1 2 3 4 5 6", "9/20 ► 11/28 13/40 13/42 14/45 5/21", "★★★ ☆☆☆ ☆☆☆ ☆☆☆ ☆☆☆ ☆☆☆", "begun"]
+  expect tablets[12..14] == ["19 20 21 22 23 24", "22/45 31/72 27/55 33/70 32/35 34/35"]
+
+  screen = frame.text()
+  expect screen.contains("The Village  ╰───────╯ ╚ begun ╝") and screen.count("begun") == 1
+  expect ["The River", "The Temple", "The Pyramid"].all(place => screen.contains(place))
+  expect rows_of(frame)[0] == "Abcdefghijkl's map · 1 of 24 solved Pupil · ★ 3"
+  expect screen.contains("Not saved") == Records.is_failing and not screen.contains("…")
+}
+
+test "each row of the map is one place" {
+  (one, other) = (each(0..24), each(0..24))
+  expect (levels.all[one].place == levels.all[other].place) == (one / 6 == other / 6)
+}
+
+test "a puzzle is begun only while it's unsolved, and has pieces or a paid hint" {
+  expect screen_after(each("4\rm", "hm", "4\rhrm", "5\r6\r12\rm")).contains("begun")
+  expect not screen_after(each("4m", "\rm", "4\rum", "h\r5\rm", "4\r5\rum")).contains("begun")
+}
+
+test "M or Escape leaves the map, with the same size chosen" {
+  expect game_after("n4\r9m{each("m", "M", "\x1b")}") == game_after("n4\r9")
+}
+
+test "the key line and the rules mention the map, in the smallest window" {
+  var player = Player.new((least_columns, least_rows))
+  expect rows_of(player.press("")).last()
+    == "←→ size Enter hand out Backspace take back H hint N next M map ? help"
+  expect rows_of(player.press("?")).has("M see all the puzzles on a map")
 }
 
 test "the game opens on the rules, which fit the smallest window" {
