@@ -1,7 +1,7 @@
 // The state of the game, and what the player can do to it. This knows nothing about the screen.
 import ./bread { Piece, weight }
 import ./hint { Hint, is_sound }
-import ./levels
+import ./levels { per_place }
 import ./record { Record }
 import ./round { Round, follows, is_charged_for }
 import ./scribe { Name }
@@ -33,7 +33,7 @@ pub type Action =
   | help
   | show_map
 
-pub type MapAction = | go_back
+pub type MapAction = left | right | up | down | visit | go_back
 
 pub type Page = welcome | puzzle | finale | map(cursor: Size)
 
@@ -227,7 +227,16 @@ pub fn Game.act(edit self, action: Action, now: Duration) {
 pub fn Game.is_on_map(self) -> Bool { @page is :map(_) and not @is_leaving }
 
 pub fn Game.act_on_map(edit self, action: MapAction) {
+  :map(cursor) = @page else return
   match action {
+    :left => if cursor % per_place > 0 { @page = :map(cursor - 1) }
+    :right => if cursor % per_place < per_place - 1 { @page = :map(cursor + 1) }
+    :up => if cursor >= per_place { @page = :map(cursor - per_place) }
+    :down => if cursor + per_place < @rounds.size { @page = :map(cursor + per_place) }
+    :visit => {
+      @go_to(cursor)
+      @page = :puzzle
+    }
     :go_back => @page = :puzzle
   }
 }

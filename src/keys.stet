@@ -28,6 +28,11 @@ pub fn map_action_for(key: Key, mods: Mods) -> MapAction? {
   if mods is not :plain { return none }
 
   match key {
+    :left => :left
+    :right => :right
+    :up => :up
+    :down => :down
+    :enter | :char(' ') => :visit
     :escape | :char('m' | 'M') => :go_back
     else => none
   }

@@ -18,7 +18,7 @@ data Record {
   has_seen_finale: Bool = false,
 }
 
-pub type Page = rules | puzzle | finale | question
+pub type Page = rules | puzzle | finale | question | map
 
 pub type Model {
   pub readonly page: Page = :puzzle,
@@ -30,6 +30,8 @@ pub type Model {
   pub readonly is_saved: Bool = true,
   record: Record = Record {},
   level: Int = 0,
+  cursor_row: Int = 0,
+  cursor_column: Int = 0,
   progress: List<Progress> = List.filled(24, Progress {}),
   notice: Text = "",
   // The last key, if it was a digit that began a number.
@@ -68,8 +70,9 @@ fn Model.save(edit self) {
 
 fn Model.unsaved_stars(self) -> Int { @stars() - @record.progress.sum(played => played.stars) }
 
-// The arrows are '<' and '>'. Where several pieces lead to a win, a hint may suggest any of them,
-// so `suggested` is the one that the game chose. The model only goes along with a good one.
+// The arrows are '<', '>', '^' and 'v', and Escape is 'e'. Where several pieces lead to a win, a
+// hint may suggest any of them, so `suggested` is the one that the game chose. The model only goes
+// along with a good one.
 pub fn Model.press(edit self, key: Char, suggested: Int) {
   before = @to_keep()
   @answer(key, suggested)
@@ -92,7 +95,8 @@ fn Model.answer(edit self, key: Char, suggested: Int) {
     return
   }
 
-  if key == '/' { return }  // This stands for any key that the game doesn't use.
+  if @page is :map { return @answer_on_map(key) }
+  if key is '/' | '^' | 'v' | 'e' { return }  // The / stands for any key that the game doesn't use.
   if @page is :question {
     @page = @page_before_question
     return
@@ -111,7 +115,20 @@ fn Model.answer(edit self, key: Char, suggested: Int) {
     'n' => (@level, @selected) = ((@level + 1) % 24, 2)
     'p' => (@level, @selected) = ((@level + 23) % 24, 2)
     '?' => @page = :rules
+    'm' => (@page, @cursor_row, @cursor_column) = (:map, @level / 6, @level % 6)
     else => @type_digit(earlier, "{key}")
+  }
+}
+
+fn Model.answer_on_map(edit self, key: Char) {
+  match key {
+    '<' => @cursor_column = max(@cursor_column - 1, 0)
+    '>' => @cursor_column = min(@cursor_column + 1, 5)
+    '^' => @cursor_row = max(@cursor_row - 1, 0)
+    'v' => @cursor_row = min(@cursor_row + 1, 3)
+    '\r' | ' ' => (@page, @level, @selected) = (:puzzle, @cursor_row * 6 + @cursor_column, 2)
+    'm' | 'e' => @page = :puzzle
+    else => {}
   }
 }
 
@@ -222,8 +239,26 @@ pub fn Model.rows(self) -> List<Text> {
       "Your {unsaved} won't be kept for next time.",
       "Press Y to quit, or Enter to keep playing.",
     ]
+    :map => ["Abcdefghijkl's map · {@solved()} of 24 solved {@rank()} · ★ {@stars()}"]
     :puzzle => [@header(), @share_row(), @standing(), @notice, @ticks(), sizes_row]
   }
+}
+
+// What's written on the map's tablets, in four rows for each place.
+pub fn Model.tablets(self) -> List<Text> {
+  var rows = List.filled(16, List<Text>())
+  for at, played in @progress {
+    (puzzle, top) = (levels.all[at].puzzle, at / 6 * 4)
+    rows[top].push("{at + 1}")
+    if (at / 6, at % 6) == (@cursor_row, @cursor_column) { rows[top + 1].push("►") }
+    rows[top + 1].push("{puzzle.loaves}/{puzzle.workers}")
+    rows[top + 2].push(["☆☆☆", "★☆☆", "★★☆", "★★★"][played.stars])
+    if played.stars == 0 and played.pieces.size + played.hints.size > 0 {
+      rows[top + 3].push("begun")
+    }
+  }
+
+  rows.map(row => row.join(" "))
 }
 
 const sizes_row = "2 3 4 5 6 7 8 9 10 11 12 13 14 15 16 17 18 19 20 21 22 23 24"

@@ -136,6 +136,24 @@ test "a damaged record is named and left as it is, and others can still play" wi
   })
 }
 
+test "Q asks about just the stars that aren't saved, until saving works again" with scenarios {
+  on_new_machine(() => {
+    window = start("", stars: 0)
+    press(window, "4\r5\r", "★ 3")
+    scenarios.set_disk_fault(:full)
+    press(window, "n4\r7\r", "★ 6")
+    expect screen_of(window).contains("Not saved")
+    press(window, "m{"q".repeat(30)}", "Your 3 stars won't be kept")
+    expect window.wait_for_exit(5s) is none
+    press(window, "\r", "Guest's map")
+    expect screen_of(window).contains("Not saved")
+
+    scenarios.set_disk_fault(:ok)
+    quit(window, "")
+    _ = start("", stars: 6)
+  })
+}
+
 test "whatever fails, what was shown as saved comes back" with scenarios {
   set_time_limit(120s)
   on_new_machine(() => {

@@ -126,7 +126,12 @@ fn map_page(game: Game, cursor: Int) {
     ui.canvas((edit frame) => map.draw(edit frame, game, cursor))
   })
 
-  key_line([("M or Esc", "go back"), ("Q", "quit")])
+  key_line([
+    ("←↑↓→", "move"),
+    ("Enter or Space", "go there"),
+    ("M or Esc", "go back"),
+    ("Q", "quit"),
+  ])
 }
 
 fn puzzle_title(game: Game) -> Text {

@@ -21,6 +21,9 @@ with Records = FakeRecords {}
 
 const left = "\x1b[D"
 const right = "\x1b[C"
+const up = "\x1b[A"
+const down = "\x1b[B"
+const escape = "\x1b"
 const backspace = "\x7f"
 
 type Player { game: Game, session: ui.Session }
@@ -549,7 +552,7 @@ test "a puzzle is begun only while it's unsolved, and has pieces or a paid hint"
 }
 
 test "M or Escape leaves the map, with the same size chosen" {
-  expect game_after("n4\r9m{each("m", "M", "\x1b")}") == game_after("n4\r9")
+  expect game_after("n4\r9m{each("m", "M", escape)}") == game_after("n4\r9")
 }
 
 test "the key line and the rules mention the map, in the smallest window" {
@@ -612,7 +615,15 @@ type Pair { player: Player = Player.new((76, 20)), model: Model = Model.new() }
 fn Pair.press(edit self, typed: Str) {
   for key in typed.chars {
     if @model.has_quit { return }
-    frame = @player.press(if key == '<' { left } else if key == '>' { right } else { "{key}" })
+    frame = @player.press(match key {
+      '<' => left
+      '>' => right
+      '^' => up
+      'v' => down
+      'e' => escape
+      else => "{key}"
+    })
+
     @model.press(key, suggested: @player.game.selected)
     expect @player.session.has_quit() == @model.has_quit
     if not @model.has_quit { expect_agreement(frame, @model) }
@@ -661,8 +672,12 @@ fn expect_agreement(frame: Frame, model: Model) {
   wanted = model.rows()
   expect rows_of(frame).filter(row => row != "" and wanted.has(row))
     == wanted.filter(row => row != "")
-  if model.is_window_small or model.page is not :puzzle { return }
+  if model.is_window_small or model.page is not :puzzle | :map { return }
   expect frame.text().contains("Not saved") != model.is_saved
+  if model.page is :map {
+    expect tablets_in(frame) == model.tablets()
+    return
+  }
 
   // These rows are counted from the bottom, above the line of keys.
   expect rows_of(frame)[frame.rows - 4] == wanted[3]
@@ -722,6 +737,38 @@ test "any two digits, with any pause between them, choose what the plain model d
   pair.press("{each(0..=9)}4")  // The 4 shows whether the second digit began a new number.
 }
 
+test "the map's cursor stops at the edges, and only Enter leaves the puzzle behind" {
+  var pair = Pair {}
+  pair.press("4\r5\rnhm^<<")
+  on_first = pair.player.game
+  pair.press("ruh5")
+  expect on_first.page == :map(0) and pair.player.game == on_first
+  pair.press("vv>>\r")
+  screen = pair.player.press("").text()
+  expect screen.contains("Puzzle 15 of") and screen.contains("Each worker is owed 7/45")
+  pair.press("9mvv")
+  expect pair.player.game.page == :map(20)
+  pair.press("e\r")
+  rows = rows_of(pair.player.press(""))
+  expect pair.player.game.level == 14 and rows.has("Your share: 1/9 1 piece")
+  expect rows.has("Each worker is still short by 2/45 of a loaf.")
+}
+
+test "every key does on the map what the plain model does" {
+  set_time_limit(120s)
+  var pair = Pair {}
+  pair.press("7\r9m{each("", "v>", "vvv>>>>>")}")
+  typed = "{Char(every_key[each(0..every_key.size)])}"
+  if each(true, false) { pair.press_in_small_window(typed) } else { pair.press(typed) }
+  pair.press("\r")
+}
+
+test "other keys do nothing on the map" {
+  // Backspace, Ctrl-H, Delete, Tab, Alt-M, Shift-Down and a pasted M.
+  key = each(backspace, "\x08", "\x1b[3~", "\t", "\x1bm", "\x1b[1;2B", "\x1b[200~m\x1b[201~")
+  expect game_after("5\rm{key}") == game_after("5\rm")
+}
+
 test "a share of many small pieces still says exactly what's missing" {
   var pair = Pair {}
   pair.press("p")
@@ -729,7 +776,7 @@ test "a share of many small pieces still says exactly what's missing" {
   expect pair.model.pieces().size == 15
 }
 
-const every_key = "<>\r urhnp?qy/0123456789"
+const every_key = "<>^ve\r urhnpm?qy/0123456789"
 
 fn key_chosen_by(choice: u8) -> Text { "{Char(every_key[choice % every_key.size])}" }
 
@@ -737,7 +784,7 @@ test "every key does to the question about quitting what the plain model does" {
   set_time_limit(120s)
   var pair = Pair {}
   pair.set_saving_fails(true)
-  pair.press("4\r5\r")
+  pair.press("4\r5\r{each("", "mv")}")
   typed = "q{Char(every_key[each(0..every_key.size)])}{each("q", "y", "u")}"
   if each(true, false) { pair.press_in_small_window(typed) } else { pair.press(typed) }
 }
@@ -755,6 +802,7 @@ type Move =
   | in_small_window(u8, u8)
   | set_saving_fails(Bool)
   | restart
+  | on_map(u8, u8, u8)
 
 type Moves = List<Move> where it.size <= 25
 
@@ -781,6 +829,9 @@ test "whatever is played, the screen agrees with the plain model" (
       :in_small_window(first, second) =>
         pair.press_in_small_window(key_chosen_by(first) + key_chosen_by(second))
       :set_saving_fails(is_failing) => pair.set_saving_fails(is_failing)
+      :on_map(first, second, third) => pair.press(
+        "m{["<", ">", "^", "v"][first % 4]}{key_chosen_by(second)}{key_chosen_by(third)}"
+      )
       :restart => pair.restart()
       :wait(tenths) => pair.wait(100ms * tenths)
       :type_slowly(size, tenths) => for digit in "{size}".chars {
