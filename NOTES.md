@@ -54,6 +54,7 @@
   the map's cursor isn't such a change.
 - If the game can't find or make its folder, it starts with no stars, and says "Not saved" from the
   start. If the folder is there but can't be looked into, that counts as a record that can't be read.
+  So does a record that's a symbolic link, since it could lead to another scribe's.
 - A record breaks the rules if it has a share that couldn't be handed out, a win with no stars, fewer
   stars than its hints allow, a hint twice or one that doesn't suit its puzzle, or a finale that
   wasn't earned.

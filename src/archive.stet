@@ -103,7 +103,10 @@ fn lock(name: Name) {
 }
 
 fn load(name: Name, path: Path) -> Game {
-  if not io.exists(path) { return Game.new(name) }
+  found = io.stat_no_follow(path) else return Game.new(name)
+
+  // A link could lead to another scribe's record, or out of the folder.
+  if found.kind is :link { fail io.error(path, :link) }
   damaged = Refusal.damaged(path.display())
   saved = json.decode_saved<Record>(io.read(path)) catch json.Error(_) { fail damaged }
   Game.restore(name, saved) else fail damaged

@@ -1,4 +1,5 @@
 // Each `with Desk` below stands for another window.
+import file_details
 import system { FakeDisk, FakeEnv }
 import ./game { Action }
 
@@ -78,6 +79,14 @@ test "a record that can't be read is refused" {
   io.make_folders(amiras_record)
   if each(true, false) { Fs.denied = [amiras_record, amiras_lock] }
   expect open("Amira") fails Refusal.unreadable(io.Error { path: amiras_record, .. })
+}
+
+test "a record that's a link is refused, so that it can't be used to change another" {
+  save_in_another_window(record_after([]))
+  file_details.make_symlink("scribe-amira.json", "/home/.local/state/loaves/scribe-ben.json")
+  expect open("Ben") fails Refusal.unreadable(io.Error { reason: :link, .. })
+  expect write("Ben", record_after(win)) fails io.Error { reason: :link, .. }
+  expect on_disk() == record_after([])
 }
 
 test "with nowhere to save, a new game opens" {
