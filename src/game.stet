@@ -80,7 +80,7 @@ pub type Game {
   claim if @page is :map(cursor) { cursor < @rounds.size }
 
   // The finale has to be earned.
-  claim if @page is :finale { @rounds.all(played => played.stars > 0) }
+  claim if @page is :finale or @has_seen_finale { @rounds.all(played => played.stars > 0) }
 
   // A key changes no puzzle but the one on the screen, and takes away no stars.
   claim every method {
@@ -98,8 +98,27 @@ pub fn Game.new(take name: Name) -> Game {
   Game { name, rounds: levels.all.map(level => Round.new(level.puzzle)) }
 }
 
-// Picks up where the record left off. Returns none if it breaks the game's rules.
+// Whether `saved` keeps to the game's rules.
+spec fn is_fair(saved: Record) -> Bool {
+  saved.puzzles.size == levels.all.size
+    and saved.level < saved.puzzles.size
+    and every at, progress in saved.puzzles {
+      round.is_fair(progress, levels.all[at].puzzle)
+        and (progress.stars > 0 or not saved.has_seen_finale)
+    }
+}
+
+// Picks up where the record left off.
 pub fn Game.restore(take name: Name, saved: Record) -> Game? {
+  claim (result is not none) == is_fair(saved)
+  claim if result is some(game) {
+    game.record() == saved
+      and game.unsaved_stars() == 0
+      and game.page is :welcome
+      and game.selected == 2
+      and game.notice is none
+  }
+
   Record { puzzles, level, has_seen_finale } = saved
   if puzzles.size != levels.all.size or level >= puzzles.size { return none }
   var rounds = List<Round>()
@@ -111,7 +130,17 @@ pub fn Game.restore(take name: Name, saved: Record) -> Game? {
   Game { name, rounds, level, has_seen_finale, saved_stars: rounds.sum(played => played.stars) }
 }
 
+// The game never refuses a record of its own, and every puzzle comes back as it was.
+pub proof fn comes_back(game: Game, name: Name) {
+  claim Game.restore(name, game.record()) is some(back)
+    and back.rounds == game.rounds
+    and back.level == game.level
+    and back.has_seen_finale == game.has_seen_finale
+}
+
 pub fn Game.record(self) -> Record {
+  claim is_fair(result)
+
   puzzles = @rounds.map(played => played.progress())
   Record { puzzles, level: @level, has_seen_finale: @has_seen_finale }
 }
@@ -146,6 +175,10 @@ pub fn Game.act(edit self, action: Action, now: Duration) {
   // Every action withdraws the question about quitting, and leaves the page that it covered.
   claim not @is_leaving
   claim if old @is_leaving { self == Game { ..old self, is_leaving: false } }
+
+  claim if is_playing and action is :show_map {
+    @page == :map(@level) and @selected == old @selected
+  }
 
   // What each key does to the share on the screen.
   claim if is_playing and action is :give {
@@ -227,6 +260,25 @@ pub fn Game.act(edit self, action: Action, now: Duration) {
 pub fn Game.is_on_map(self) -> Bool { @page is :map(_) and not @is_leaving }
 
 pub fn Game.act_on_map(edit self, action: MapAction) {
+  claim @rounds == old @rounds and @saved_stars == old @saved_stars
+
+  // The cursor moves one step, and stops at the edges of four rows of six.
+  claim if old @page is :map(cursor) {
+    (row, column) = (cursor / 6, cursor % 6)
+    match action {
+      :left => @page is :map(next) and next == row * 6 + max(column - 1, 0)
+      :right => @page is :map(next) and next == row * 6 + min(column + 1, 5)
+      :up => @page is :map(next) and next == max(row - 1, 0) * 6 + column
+      :down => @page is :map(next) and next == min(row + 1, 3) * 6 + column
+      :visit => @page is :puzzle and @level == cursor and @selected == 2
+      :go_back => @page is :puzzle
+    }
+  }
+
+  claim if action is not :visit { @level == old @level and @selected == old @selected }
+  claim terminates
+  claim never panics
+
   :map(cursor) = @page else return
   match action {
     :left => if cursor % per_place > 0 { @page = :map(cursor - 1) }
@@ -234,6 +286,7 @@ pub fn Game.act_on_map(edit self, action: MapAction) {
     :up => if cursor >= per_place { @page = :map(cursor - per_place) }
     :down => if cursor + per_place < @rounds.size { @page = :map(cursor + per_place) }
     :visit => {
+      @notice = none
       @go_to(cursor)
       @page = :puzzle
     }

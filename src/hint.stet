@@ -41,7 +41,17 @@ fn rest_of_win(puzzle: Puzzle, cut: [Piece]) -> List<Piece>? {
 }
 
 // Whether this advice makes sense for this puzzle, leaving aside what else was cut at the time.
+pub spec fn makes_sense(advice: Hint, puzzle: Puzzle) -> Bool {
+  match advice {
+    :give(piece) => can_win(puzzle, [piece])
+    :take_back(piece) => weight([piece]) <= puzzle.portion
+    :already_won => true
+  }
+}
+
 pub fn suits(advice: Hint, puzzle: Puzzle) -> Bool {
+  claim result == makes_sense(advice, puzzle)
+
   match advice {
     :give(piece) => specks(piece) <= puzzle.portion and rest_of_win(puzzle, [piece]) is not none
     :take_back(piece) => specks(piece) <= puzzle.portion
@@ -49,9 +59,25 @@ pub fn suits(advice: Hint, puzzle: Puzzle) -> Bool {
   }
 }
 
+// The order of a win's pieces doesn't matter.
+proof fn can_come_first(puzzle: Puzzle, before: [Piece], piece: Piece, after: [Piece]) {
+  require wins(before + [piece] + after, puzzle.portion, puzzle.greedy.size)
+  claim can_win(puzzle, [piece])
+
+  spec others = before + after
+  prove wins([piece] + others, puzzle.portion, puzzle.greedy.size)
+  begins_win(puzzle, [piece], others)
+}
+
+proof fn begins_win(puzzle: Puzzle, cut: [Piece], more: [Piece]) {
+  require wins(cut + more, puzzle.portion, puzzle.greedy.size)
+  claim can_win(puzzle, cut)
+}
+
 pub fn advise(share: Share) -> Hint {
   claim (result is :already_won) == share.wins_with(share.pieces)
   claim is_sound(result, share)
+  claim makes_sense(result, share.puzzle)
 
   // A child who does as they're told is never refused.
   claim if result is :give(piece) { share.refusal(piece) is none }
@@ -65,6 +91,7 @@ pub fn advise(share: Share) -> Hint {
 
     // The rest of that win shows that the share can still be won after this piece.
     prove share.pieces + more == share.pieces + [next] + more[1..]
+    proof can_come_first(share.puzzle, share.pieces, next, more[1..])
     return :give(next)
   }
 

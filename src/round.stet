@@ -1,7 +1,7 @@
 // One level's progress. It's kept while the player visits other levels.
-import ./bread { Piece }
+import ./bread { Piece, all_differ, weight }
 import ./hint { Hint }
-import ./puzzle { Puzzle }
+import ./puzzle { Puzzle, wins }
 import ./share { Share }
 
 pub const most_stars = 3
@@ -22,6 +22,9 @@ pub type Round {
   claim @stars_on_offer == max(most_stars - @hints_given.size, 1)
   // No win goes unrewarded.
   claim if @share.wins_with(@share.pieces) { @stars > 0 }
+  // `restore` asks these of a record.
+  claim explains(@hints_given, @stars)
+  claim every advice in @hints_given { hint.makes_sense(advice, @share.puzzle) }
   claim every method { follows(old self, self) }
 
 // What any change to a round keeps to. It stays the same puzzle, no hint is refunded, and the stars
@@ -47,20 +50,40 @@ pub fn Round.new(take puzzle: Puzzle) -> Round {
 // What a scribe's record keeps of a round.
 pub data Progress { stars: Stars, pieces: List<Piece>, hints: List<Hint> }
 
+// Whether `saved` keeps to the game's rules for this puzzle.
+pub spec fn is_fair(saved: Progress, puzzle: Puzzle) -> Bool {
+  all_differ(saved.pieces)
+    and weight(saved.pieces) <= puzzle.portion
+    and (saved.stars > 0 or not wins(saved.pieces, puzzle.portion, puzzle.greedy.size))
+    and saved.hints.all_distinct(advice => advice)
+    and saved.hints.all(advice => hint.makes_sense(advice, puzzle))
+    and explains(saved.hints, saved.stars)
+}
+
 pub fn Round.progress(self) -> Progress {
+  claim is_fair(result, @share.puzzle)
+
   Progress { stars: @stars, pieces: @share.pieces, hints: @hints_given }
 }
 
-// Returns none if `saved` breaks the game's rules.
 pub fn Round.restore(puzzle: Puzzle, saved: Progress) -> Round? {
+  claim (result is not none) == is_fair(saved, puzzle)
+  claim if result is some(played) { played.progress() == saved and played.share.puzzle == puzzle }
+
   Progress { stars, pieces, hints } = saved
   var share = Share.new(puzzle)
-  for piece in pieces {
+  for at, piece in pieces {
+    invariant share.pieces == pieces[..at] and share.puzzle == puzzle
+
+    prove weight(pieces[..at + 1]) <= weight(pieces)
     share.give(piece) catch _ { return none }
   }
 
   if share.standing() is :won and stars == 0 { return none }
   for at, advice in hints {
+    invariant hints[..at].all_distinct(earlier => earlier)
+    invariant every earlier in hints[..at] { hint.makes_sense(earlier, puzzle) }
+
     if hints[..at].has(advice) or not hint.suits(advice, puzzle) { return none }
   }
 
@@ -71,7 +94,8 @@ pub fn Round.restore(puzzle: Puzzle, saved: Progress) -> Round? {
 // Whether these hints can go with these stars. Only a hint from before the win costs one of them.
 fn explains(hints: [Hint], stars: Stars) -> Bool {
   if stars == 0 { return not hints.has(:already_won) }
-  stars >= most_stars - (hints.find(:already_won) else hints.size)
+  stars >= most_stars - hints.size
+    and every at, advice in hints { advice is not :already_won or stars >= most_stars - at }
 }
 
 pub fn Round.is_solved(self) -> Bool { @stars > 0 }
