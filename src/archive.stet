@@ -73,6 +73,8 @@ pub data OnDisk {}
 
 pub OnDisk is Records {
   fn save(self, name: Name, saved: Record) -> Records.save {
+    claim if result is :saved { write(name, saved) returned _ }
+
     write(name, saved) catch _ { return :failed }
     :saved
   }
@@ -81,6 +83,20 @@ pub OnDisk is Records {
 // A window that was without the lock for a while may find another window's progress in the record,
 // so this looks before it writes.
 fn write(name: Name, now: Record) {
+  // It writes only with the lock, to the file that it just read, and keeps every star that's there.
+  claim before io.save(path, contents, _) {
+    lock(name) returned _
+      and last file_of(name, _) returned own
+      and path == own
+      and json.spells(contents, now)
+      and last load(name, path) returned found
+      and every at, played in found.rounds {
+        at < now.puzzles.size and now.puzzles[at].stars >= played.stars
+      }
+  }
+
+  claim if succeeds { io.save returned _ }
+
   lock(name)
   path = file_of(name, "json")
   was = load(name, path).record()

@@ -12,6 +12,9 @@ import ./saving { Records }
 import ./scribe { Name }
 import ./view
 
+// A record is written only by the function that first checks what it would replace.
+claim never uses files except [files.read, archive.lock, archive.write]
+
 // Share bread among Egyptian workers, in fewer pieces than the greedy method.
 data Options {
   name: Name?,  // the scribe who is playing, or else Guest

@@ -31,6 +31,12 @@ pub fn show(edit game: Game) {
   claim Game.ask_to_quit.calls.size <= 1
   claim before Game.ask_to_quit(_) { last is_quit_pressed returned true }
 
+  // No change to the game, and no answer to Q, gets round the saving.
+  claim never uses Game.act except [saving.act]
+  claim never uses Game.act_on_map except [saving.act_on_map]
+  claim never uses Game.ask_to_quit except [saving.ask_to_quit]
+  claim never uses Game.note_save except [saving.act, saving.act_on_map, saving.ask_to_quit]
+
   if game.is_leaving and is_yes_pressed() { ui.quit() }
   if is_quit_pressed() and saving.ask_to_quit(edit game) { ui.quit() }
   ui.with_size((columns, rows) => {
@@ -74,11 +80,10 @@ fn read_keys(edit game: Game) {
 fn press(edit game: Game, key: Key, mods: Mods) -> Bool {
   if game.is_on_map() {
     action = keys.map_action_for(key, mods) else return false
-    saving.change(edit game, (edit changing) => changing.act_on_map(action))
+    saving.act_on_map(edit game, action)
   } else {
     action = keys.action_for(key, mods) else return false
-    now = ui.elapsed()
-    saving.change(edit game, (edit changing) => changing.act(action, now))
+    saving.act(edit game, action, ui.elapsed())
   }
 
   true
