@@ -16,11 +16,13 @@ fn wait_for(terminal: net.Conn, edit screen: tui.Pane, text: Str) {
   }
 }
 
-fn main() {
+// The records go in the script's own folder.
+fn start() -> exec.Child {
   program = settings.program("PROGRAM") else panic("PROGRAM isn't set")
   options = exec.Start {
     input: :terminal,
     output: :terminal,
+    error: :terminal,
     rows: 24,
     columns: 80,
     input_permit: exec.any_input(),
@@ -29,6 +31,16 @@ fn main() {
 
   // To pass arguments, write "{program} ARG" in place of `program`.
   :started(child) = exec.start(program, options) else panic("it didn't start")
+  child
+}
+
+fn main() {
+  play_until_saving_fails()
+  come_back_after_a_kill()
+}
+
+fn play_until_saving_fails() {
+  child = start()
   terminal = Exec.stream(child, :input) else panic("it has no terminal")
   var screen = tui.Pane.new(80, 24, 0)
   wait_for(terminal, edit screen, "Press Enter to play")
@@ -65,4 +77,29 @@ fn main() {
   // Read to the end, since it can't end while the terminal's buffer is full.
   while tasks.limit_waits(10s, () => terminal.next()) is not none {}
   if not exec.wait_for_end(child) is :exited(0) { panic("it didn't end cleanly") }
+  io.remove("loaves")
+  io.rename("moved", "loaves")
+}
+
+fn come_back_after_a_kill() {
+  first = start()
+  terminal = Exec.stream(first, :input) else panic("it has no terminal")
+  var screen = tui.Pane.new(80, 24, 0)
+  wait_for(terminal, edit screen, "You have 0 stars")
+  terminal.add("\r".bytes)
+  wait_for(terminal, edit screen, "still short by 1/180")
+  terminal.add("r4\r5\r".bytes)
+  wait_for(terminal, edit screen, "You beat the greedy method")
+
+  second = start()
+  refused = Exec.stream(second, :input) else panic("it has no terminal")
+  screen = tui.Pane.new(80, 24, 0)
+  wait_for(refused, edit screen, "Guest is already playing")
+  if not exec.wait_for_end(second) is :exited(1) { panic("it wasn't refused with status 1") }
+
+  _ = exec.stop(first, :kill, 1s)
+  third = start()
+  again = Exec.stream(third, :input) else panic("it has no terminal")
+  screen = tui.Pane.new(80, 24, 0)
+  wait_for(again, edit screen, "You have 3 stars")
 }
