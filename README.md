@@ -7,7 +7,10 @@ fractions of different sizes. For nine loaves and twenty workers, the greedy met
 To build it and play, in a terminal of at least 76 by 20:
 
     stet build
-    tmp/main
+    tmp/main Amira
+
+The scribe's name has 1 to 12 letters A to Z or digits, and case doesn't matter. With none, you're
+Guest.
 
 | Key | What it does |
 |-|-|
@@ -17,12 +20,28 @@ To build it and play, in a terminal of at least 76 by 20:
 | R | Takes back every piece |
 | H | Gives a hint, which costs a star |
 | N, P | Goes to the next or the previous puzzle |
+| M | Opens the map. There the arrows move, Enter or Space goes to a puzzle, and M or Escape goes back |
 | ? | Shows the rules |
-| Q | Quits. If you'd lose stars before the finale, it asks: Y quits, and Enter keeps playing |
+| Q | Quits. If some stars aren't saved, it asks: Y quits, and Enter keeps playing |
 
 Each digit chooses its size at once. A 2 joins the next digit only if that comes within a second and
 a half, so 2 and 3 choose 1/23, but 2, a longer pause and 3 choose 1/3. A 1 waits for its second digit
 as long as it takes.
+
+## Where progress is kept
+Each change is saved as it's made. Amira's record is `scribe-amira.json`, with her name in small
+letters, in the first of these folders whose variable is set:
+
+1. `$XDG_STATE_HOME/loaves`
+2. `%LOCALAPPDATA%\loaves`, on Windows
+3. `$HOME/.local/state/loaves`
+
+**To start a scribe afresh,** quit their game and delete their record. The empty `.lock` file beside
+it keeps them from playing in two windows at once, and can stay. If a record is damaged, the game
+names it and won't start for that scribe until it's mended or deleted.
+
+If saving fails, play goes on, and the puzzle and the map say "Not saved". Each change tries again,
+and so does Q.
 
 ## What's proved
 **The arithmetic**
@@ -50,13 +69,27 @@ as long as it takes.
 - No action changes any puzzle but the current one, and none crashes or hangs the game's rules.
 - A puzzle's first win earns three stars, less one for each different hint, and at least one. Nothing
   else changes its stars, so taking back, starting over and hints all keep them.
-- In a window of any size, no number of Qs ends the game of a player who has stars, except on the
-  finale, which needs every puzzle solved. Q asks instead, and it takes a Y while the question is
-  open to quit. Any action withdraws the question and does nothing else. Ctrl-C doesn't ask.
+- The finale needs every puzzle solved.
+- The map's cursor starts on the current puzzle, moves one step at a time and stops at the edges.
+  Going to a puzzle chooses 1/2, going back keeps the size, and nothing there changes any pieces,
+  hints or stars.
+
+**Saving and quitting**
+- A record is accepted exactly when it keeps to the game's rules, and one that a game made always
+  does. The game then comes back with the same stars, pieces in order, paid hints, current puzzle and
+  finale, on the rules page with 1/2 chosen.
+- By the end of each action, any change to those has been saved, or the game is marked as not saved.
+- Before every write, the game takes the scribe's lock, reads the record that it would replace, and
+  checks that no puzzle would lose a star. That rule is checked on every save.
+- In a window of any size, no number of Qs ends the game of a player who has stars that aren't saved,
+  unless a Q saves them. Q asks instead, and it takes a Y while the question is open to quit. Any
+  action withdraws the question, leaves the page that it covered and does nothing else. Ctrl-C
+  doesn't ask.
 
 ### Where the proofs stop
 They begin at an action, such as "take back", and end at the game's state and the sentences above.
-Telling which key was pressed and when, and putting the state on the screen, are only tested.
+Telling which key was pressed and when, and putting the state on the screen, are only tested. So is
+what the disk does with a write or a lock.
 
 They assume that memory doesn't run out, and that the stack has room for the hint's search, which
 goes one call deeper for each size. Outside the actions, they cover the calls that return, so drawing
@@ -71,11 +104,18 @@ would stop the build.
 - That the screen shows the current puzzle's task, share, greedy answer and sentences. Also the rest
   of the wording, including the size that a hint or "You took back" names, and that fractions are in
   their lowest terms.
+- Which names are allowed, which file is a scribe's, and so that one scribe never changes another's
+  record. Also that the lock keeps out a second window, and that a killed game lets go of it.
+- That a save survives a kill or a power cut, that a damaged file is refused and left alone, and that
+  another window's paid hints and pieces aren't saved over.
+- That "Not saved" shows, and that saving is tried again. What the map shows, including what's begun.
 - That Y does quit, and that a small window takes no key but Q unless it's asking about quitting.
 - The pictures and the layout.
 - That following the hints ends in a win.
 
 src/view.tests plays generated moves and a whole game beside a plain model, and compares the screen
-after every key, pause and resize. src/levels.tests checks every puzzle and its hints in ordinary
-fractions, and src/words.tests checks what a hint says must go back. test/run.stet plays the built
-program on a terminal, pauses, and shrinks the window.
+after every key, pause, resize and restart, with saving working or failing. src/sittings.tests runs
+the whole program on a simulated machine, with several scribes, kills and disk faults.
+src/levels.tests checks every puzzle and its hints in ordinary fractions, and src/words.tests checks
+what a hint says must go back. test/run.stet plays the built program on a terminal, pauses, shrinks
+the window, makes saving fail, and kills it.
