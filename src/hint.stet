@@ -64,9 +64,7 @@ proof fn can_come_first(puzzle: Puzzle, before: [Piece], piece: Piece, after: [P
   require wins(before + [piece] + after, puzzle.portion, puzzle.greedy.size)
   claim can_win(puzzle, [piece])
 
-  spec others = before + after
-  prove wins([piece] + others, puzzle.portion, puzzle.greedy.size)
-  begins_win(puzzle, [piece], others)
+  begins_win(puzzle, [piece], before + after)
 }
 
 proof fn begins_win(puzzle: Puzzle, cut: [Piece], more: [Piece]) {
