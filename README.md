@@ -108,6 +108,7 @@ would stop the build.
   record. Also that the lock keeps out a second window, and that a killed game lets go of it.
 - That a save survives a kill or a power cut, that a damaged file is refused and left alone, and that
   another window's paid hints and pieces aren't saved over.
+- Reading a record's text, and that one is refused if its hints don't account for its stars.
 - That "Not saved" shows, and that saving is tried again. What the map shows, including what's begun.
 - That Y does quit, and that a small window takes no key but Q unless it's asking about quitting.
 - The pictures and the layout.

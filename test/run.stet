@@ -102,4 +102,5 @@ fn come_back_after_a_kill() {
   again = Exec.stream(third, :input) else panic("it has no terminal")
   screen = tui.Pane.new(80, 24, 0)
   wait_for(again, edit screen, "You have 3 stars")
+  _ = take third
 }
