@@ -4,9 +4,9 @@
 - Does M withdraw the question about quitting, which "takes the same keys as now"? It does, as every
   key that plays the game does, and it closes the rules page and the finale too. The alternative is
   that M does nothing on those three.
-- A game that couldn't save may later find stars or paid hints in the record that it doesn't have,
-  won in another window. Should the two be merged? They aren't: the record is left alone, and that
-  game goes on saying "Not saved".
+- A game that couldn't save may later find stars, paid hints or pieces in the record that it never
+  had, as from another window. Should the two be merged? They aren't: the record is left alone, and
+  that game goes on saying "Not saved".
 
 ## Rules that must always hold
 1. I win only when every worker has exactly their share, in fewer pieces than the greedy method.
