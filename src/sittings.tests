@@ -72,9 +72,11 @@ test "different scribes play at once, but one scribe doesn't play twice" with sc
     expect start_refused("amira").contains("amira is already playing")
     ben = start("Ben", stars: 0)
     simulate(only: [], () => {
-      amira.type_text("4\r5\r")
-      quit(ben, "4\r5\rn4\r7\r")
-      quit(amira, "")
+      amira.type_text("4\r5\rq")
+      ben.type_text("4\r5\rn4\r7\rq")
+
+      // The simulation pauses a process before some of its file calls, for over a second at times.
+      expect amira.wait_for_exit(1m) == 0 and ben.wait_for_exit(1m) == 0
     })
 
     _ = (start("Amira", stars: 3), start("Ben", stars: 6))
