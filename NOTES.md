@@ -1,12 +1,11 @@
 # Notes
 
 ## Open questions
-- Does M withdraw the question about quitting, which "takes the same keys as now"? It does, as every
-  key that plays the game does, and it closes the rules page and the finale too. The alternative is
-  that M does nothing on those three.
-- A game that couldn't save may later find stars, paid hints or pieces in the record that it never
-  had, as from another window. Should the two be merged? They aren't: the record is left alone, and
-  that game goes on saying "Not saved".
+- Below 24, `--smallest` leaves some puzzles with no win: 15 of them at 10 or 12, and 1 at 23. What
+  should become of those? SPEC.md and rule 4 forbid offering them, so they're closed for that sitting.
+  The alternative is to lengthen the row in just those puzzles.
+- Should a child who solves every open puzzle get the finale? They don't: it and the top rank still
+  take all 24, so N goes round the open puzzles again.
 
 ## Rules that must always hold
 1. I win only when every worker has exactly their share, in fewer pieces than the greedy method.
@@ -23,35 +22,48 @@
 12. However the game ends, I come back to my stars, pieces and paid hints as I last saw them or later,
     unless it said "Not saved".
 13. No saved star is ever lost, and playing as one scribe never changes another's record.
+14. Stars that I win with `--smallest` are still mine without it.
 
 ## Other rules
-- The player's sizes are 1/2 to 1/24. The greedy method isn't held to those.
-- A 1 or a 2 joins the next digit if together they make a size. Any other key between them parts them,
-  and after a 2, so does a pause of more than a second and a half.
+- The player's sizes are 1/2 to 1/N, where N is 24 unless `--smallest` gives a whole number from 10 to
+  24. Any other value, or none, gets a message and status 2. The greedy method isn't held to those
+  sizes. The option isn't saved, and a scribe has one record with it or without.
+- A 1 or a 2 joins the next digit if together they make a size in the row. Any other key between them
+  parts them, and after a 2, so does a pause of more than a second and a half.
+- A piece from an earlier sitting stays in its share, even if it's smaller than 1/N, and can be part
+  of a win. It can be taken back, but can't be chosen or handed out again.
 - Delete and Ctrl-H do what Backspace does. Some terminals send Ctrl-H for that key.
 - A piece that's too big for what's left is refused, and the screen says by how much.
 - A share may have any number of pieces. One that's exact but no shorter than greedy's earns nothing.
 - Any share that beats the greedy method wins, whether or not it's the shortest.
 - When a piece must go back, the hint names the earliest one after which no win was possible, even
-  where taking back another would be quicker.
-- A hint selects its piece, so Enter or Backspace follows it.
+  where taking back another would be quicker. For hints, a win may use the sizes in the row and those
+  already in the share.
+- A hint selects its piece, so Enter or Backspace follows it. If that piece is beyond the row, the
+  chosen size stays, and Backspace still takes back the hint's piece while the hint shows.
 - A win earns at least one star. A hint that was already given in that puzzle is free, and taking
   pieces back doesn't refund one. A puzzle's stars are fixed by its first win.
 - Each puzzle keeps its pieces while the player visits others. The first puzzle follows the last.
-- Every puzzle is open from the start.
+- Every puzzle that can be won from scratch with the sizes in the row is open from the start. The rest
+  are closed: N and P pass over them, and the map won't go to them. They keep their pieces, hints and
+  stars, and those stars still count.
 - The rank rises at 3, 8, 16 and 24 puzzles solved. Once all are solved, the next N shows the finale.
 - Q quits at once unless some stars aren't saved. Then it asks, on any page and in a window of any
   size, with a question that names Y, Enter and how many stars aren't saved.
 - While that question shows, Y in either case quits. Enter, N or any other key that plays the game
   withdraws it, returns to the page where Q was pressed and does nothing else. Keys with no action
-  leave it showing, and so does Q unless saving now works. At any other time, Y has no action.
+  leave it showing, and so does Q unless saving now works. At any other time, Y has no action. M is
+  one of the keys that withdraw it.
 - In a window smaller than 76 by 20, the game asks for more room. Apart from the question about
   quitting, it takes no key but Q there.
 - Ctrl-C quits without asking.
 - The game opens on the rules page, with the scribe's name and stars. That leads to the puzzle where
-  they left off, with 1/2 chosen and no hint or refusal showing.
+  they left off, with 1/2 chosen and no hint or refusal showing. If that's closed, it leads to the next
+  open one, and the record keeps their old place until they change something.
 - After a save fails, Q and each change to what the record keeps try again. Choosing a size or moving
   the map's cursor isn't such a change.
+- A game that couldn't save may later find stars, paid hints or pieces in the record that it never
+  had, as from another window. They're never merged or saved over, and it goes on saying "Not saved".
 - If the game can't find or make its folder, it starts with no stars, and says "Not saved" from the
   start. If the folder is there but can't be looked into, that counts as a record that can't be read.
   So does a record that's a symbolic link, since it could lead to another scribe's.
@@ -61,10 +73,12 @@
 - A record that's damaged during a game is left untouched, so saving fails until it's mended or
   removed. One that's removed during a game is written again at the next change.
 - The map gives the scribe's name, rank and stars, and each puzzle's number, fraction and stars. An
-  unsolved puzzle with pieces or a paid hint is marked as begun. None of that needs color.
+  unsolved puzzle with pieces or a paid hint is marked as begun. A closed one has a ×, and while the
+  cursor is on it, the line of keys says why. None of that needs color.
 - The map's cursor starts on the current puzzle, and stops at the edges. Going to a puzzle chooses
   1/2, even if it's the current one. Going back keeps the chosen size, but not a hint or a refusal.
 - On the map, keys other than its own and Q do nothing. Off it, Up, Down and Escape have no action.
-- A sum that's too long for its line is cut off. The row of sizes still ticks every piece in it.
+- A sum that's too long for its line is cut off. The row of sizes still ticks every piece in it, apart
+  from those beyond the row.
 - The loaves are drawn as if cut end to end, so a piece may run from one loaf into the next. The
   pictures are to scale only to the nearest cell, and what's missing always gets at least one.
