@@ -10,6 +10,13 @@ pub const loaf = 5_354_228_880
 // A size that the player can pick, named by its denominator: 4 is a quarter of a loaf.
 pub type Piece = Int where fewest_parts <= it <= most_parts
 
+// The sizes that are left out when the row ends at `smallest`.
+pub fn sizes_beyond(smallest: Piece) -> List<Piece> {
+  claim every piece: Piece { result.has(piece) == (piece > smallest) }
+
+  List.filled_by(most_parts - smallest, at => smallest + 1 + at)
+}
+
 pub fn specks(piece: Piece) -> Int {
   claim result * piece == loaf
   claim 0 < result < loaf
@@ -51,6 +58,7 @@ pub fn sum_text(denominators: [Int]) -> Text { denominators.map(parts => "1/{par
 
 expect fraction_text(specks(4) + specks(5)) == "9/20"
 expect fraction_text(1) == "1/5354228880"
+expect sizes_beyond(21) == [22, 23, 24] and sizes_beyond(24).is_empty()
 expect sum_text([4, 5]) == "1/4 + 1/5"
 
 test "a fraction is written in its lowest terms" (amount: u32) {

@@ -22,6 +22,15 @@ test "the first level is the spec's, and no level is repeated" {
   expect Set.of(all.map(each_level => each_level.puzzle.portion)).size == all.size
 }
 
+test "every level knows which rows of sizes can win it" {
+  puzzle = all[each(0..all.size)].puzzle
+  wins = plain_math.wins(puzzle.loaves, puzzle.workers)
+  for smallest in 2..=24 {
+    expect wins.any(win => win.all(size => size <= smallest))
+      == (puzzle.smallest_needed <= smallest)
+  }
+}
+
 test "every level can be won, and its hints agree with the model after any two pieces" {
   set_time_limit(120s)
   puzzle = all[each(0..all.size)].puzzle

@@ -1,5 +1,5 @@
 // A puzzle, and what it takes to win one.
-import ./bread { Piece, all_differ, loaf, weight }
+import ./bread { Piece, all_differ, fewest_parts, loaf, most_parts, weight }
 import ./greedy { is_greedy }
 import ./search
 
@@ -10,12 +10,15 @@ pub type Puzzle {
   pub readonly portion: Int,
   // The denominators of the greedy answer.
   pub readonly greedy: List<Int>,
+  // It can be won just when the row of sizes goes at least this far.
+  pub readonly smallest_needed: Piece,
   solution: List<Piece>,
 }
   claim 0 < @loaves < @workers, @portion * @workers == @loaves * loaf
   claim is_greedy(@greedy, @loaves, @workers)
   // There's no such thing as a puzzle that can't be won.
   claim wins(@solution, @portion, @greedy.size)
+  claim every piece in @solution { piece <= @smallest_needed }
 
 // The rule of the game: different pieces, which make the exact portion, and fewer than greedy's.
 pub spec fn wins(pieces: [Piece], portion: Int, greedy_count: Int) -> Bool {
@@ -27,17 +30,42 @@ pub fn Puzzle.of(loaves: Int, workers: Int) -> Puzzle? {
   require 0 < loaves < workers
   claim if result is some(puzzle) { puzzle.loaves == loaves and puzzle.workers == workers }
 
+  // No shorter row would do.
+  claim if result is some(puzzle) {
+    every pieces: List<Piece> {
+      if wins(pieces, puzzle.portion, puzzle.greedy.size) {
+        pieces.any(piece => piece >= puzzle.smallest_needed)
+      }
+    }
+  }
+
   // The player's pieces always add up to a whole number of specks.
   if loaves * loaf % workers != 0 { return none }
   portion = loaves * loaf / workers
   to_beat = greedy.split(loaves, workers)
-  solution = try search.fill(portion, to_beat.size - 1, [])
-  Puzzle { loaves, workers, portion, greedy: to_beat, solution }
+  for smallest in fewest_parts..=most_parts {
+    if search.fill(portion, to_beat.size - 1, bread.sizes_beyond(smallest)) is some(solution) {
+      return Puzzle {
+        loaves,
+        workers,
+        portion,
+        greedy: to_beat,
+        smallest_needed: smallest,
+        solution,
+      }
+    }
+  }
+
+  none
 }
 
 test "nine loaves for twenty workers is a puzzle" {
   puzzle = Puzzle.of(9, 20) else panic("it was refused")
   expect puzzle.greedy == [3, 9, 180] and puzzle.solution == [4, 5]
+}
+
+test "where there are two ways to win, a puzzle needs only the shorter row" {
+  expect Puzzle.of(32, 35)?.smallest_needed == 14  // 1/2 + 1/5, and 1/6 + 1/21 or 1/7 + 1/14
 }
 
 test "a tie with the greedy method isn't enough" {
