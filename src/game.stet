@@ -42,7 +42,7 @@ pub type Notice = refused(Piece, Refusal) | hinted(Hint) | took_back(Piece) | no
 
 spec fn is_true_of(notice: Notice, share: Share) -> Bool {
   match notice {
-    :hinted(advice) => is_sound(advice, share)
+    :hinted(advice) => is_sound(advice, share, bread.most_parts)
     :refused(piece, :already_used) => share.pieces.has(piece)
     :refused(piece, :too_big(excess)) =>
       excess > 0 and weight(share.pieces + [piece]) == share.puzzle.portion + excess
@@ -195,7 +195,7 @@ pub fn Game.act(edit self, action: Action, now: Duration) {
   claim if action is :take_back and cut.is_empty() { @rounds == old @rounds }
   claim if is_playing and action is :start_over { @share().pieces.is_empty() }
   claim if is_playing and action is :hint {
-    @share().pieces == cut and @notice == :hinted(hint.advise(@share()))
+    @share().pieces == cut and @notice == :hinted(hint.advise(@share(), bread.most_parts))
   }
 
   // A hint is paid for, and nothing else is.
@@ -371,7 +371,7 @@ fn Game.take_back(edit self) {
 
 // A hint selects its piece, so that one more key follows it.
 fn Game.ask_for_hint(edit self) {
-  advice = @rounds[@level].ask_for_hint()
+  advice = @rounds[@level].ask_for_hint(bread.most_parts)
   if advice is :give(piece) | :take_back(piece) { @selected = piece }
   @notice = :hinted(advice)
 }

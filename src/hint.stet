@@ -11,33 +11,55 @@ pub spec fn can_win(puzzle: Puzzle, cut: [Piece]) -> Bool {
   any more: List<Piece> { wins(cut + more, puzzle.portion, puzzle.greedy.size) }
 }
 
-// Whether `piece` is the one that spoiled `cut`: a win keeps all the pieces before it, and none
-// keeps it as well.
-pub spec fn is_to_blame(puzzle: Puzzle, cut: [Piece], piece: Piece) -> Bool {
-  any at in 0..cut.size {
-    cut[at] == piece and can_win(puzzle, cut[..at]) and not can_win(puzzle, cut[..at + 1])
+// The same, for a player whose row ends at `smallest`. Beyond that, they have only the pieces that
+// are in their share already.
+pub spec fn can_finish(share: Share, cut: [Piece], smallest: Piece) -> Bool {
+  any more: List<Piece> {
+    share.wins_with(cut + more)
+      and every piece in more { piece <= smallest or share.pieces.has(piece) }
   }
 }
 
-// Whether this is good advice for this share.
-pub spec fn is_sound(advice: Hint, share: Share) -> Bool {
+// Whether `piece` is the one that spoiled the share: a win keeps all the pieces before it, and none
+// keeps it as well.
+pub spec fn is_to_blame(share: Share, piece: Piece, smallest: Piece) -> Bool {
+  any at in 0..share.pieces.size {
+    share.pieces[at] == piece
+      and can_finish(share, share.pieces[..at], smallest)
+      and not can_finish(share, share.pieces[..at + 1], smallest)
+  }
+}
+
+// Whether this is good advice for this share, when the row ends at `smallest`.
+pub spec fn is_sound(advice: Hint, share: Share, smallest: Piece) -> Bool {
   match advice {
-    :give(piece) => can_win(share.puzzle, share.pieces + [piece])
+    :give(piece) => piece <= smallest and can_finish(share, share.pieces + [piece], smallest)
     :take_back(piece) =>
-      not can_win(share.puzzle, share.pieces) and is_to_blame(share.puzzle, share.pieces, piece)
+      not can_finish(share, share.pieces, smallest) and is_to_blame(share, piece, smallest)
     :already_won => share.wins_with(share.pieces)
   }
 }
 
-// Returns the other pieces of a win that keeps all of `cut`.
-fn rest_of_win(puzzle: Puzzle, cut: [Piece]) -> List<Piece>? {
+// Returns the other pieces of a win that keeps all of `cut`, and adds none that's `barred`.
+fn rest_of_win(puzzle: Puzzle, cut: [Piece], barred: [Piece]) -> List<Piece>? {
   proved require all_differ(cut), weight(cut) <= puzzle.portion
-  claim if result is some(more) { wins(cut + more, puzzle.portion, puzzle.greedy.size) }
-  claim if result is none { not can_win(puzzle, cut) }
+  claim if result is some(more) {
+    wins(cut + more, puzzle.portion, puzzle.greedy.size)
+      and more.all(piece => not barred.has(piece))
+  }
+
+  claim if result is none {
+    every more: List<Piece> {
+      if wins(cut + more, puzzle.portion, puzzle.greedy.size) {
+        more.any(piece => barred.has(piece))
+      }
+    }
+  }
+
   claim never panics except ["deep recursion"]
 
   gap = puzzle.portion - cut.sum(piece => specks(piece))
-  search.fill(gap, puzzle.greedy.size - 1 - cut.size, cut)
+  search.fill(gap, puzzle.greedy.size - 1 - cut.size, cut + barred)
 }
 
 // Whether this advice makes sense for this puzzle, leaving aside what else was cut at the time.
@@ -53,7 +75,7 @@ pub fn suits(advice: Hint, puzzle: Puzzle) -> Bool {
   claim result == makes_sense(advice, puzzle)
 
   match advice {
-    :give(piece) => specks(piece) <= puzzle.portion and rest_of_win(puzzle, [piece]) is not none
+    :give(piece) => specks(piece) <= puzzle.portion and rest_of_win(puzzle, [piece], []) is not none
     :take_back(piece) => specks(piece) <= puzzle.portion
     :already_won => true
   }
@@ -72,19 +94,21 @@ proof fn begins_win(puzzle: Puzzle, cut: [Piece], more: [Piece]) {
   claim can_win(puzzle, cut)
 }
 
-pub fn advise(share: Share) -> Hint {
+pub fn advise(share: Share, smallest: Piece) -> Hint {
+  proved require share.puzzle.smallest_needed <= smallest
   claim (result is :already_won) == share.wins_with(share.pieces)
-  claim is_sound(result, share)
+  claim is_sound(result, share, smallest)
   claim makes_sense(result, share.puzzle)
 
   // A child who does as they're told is never refused.
-  claim if result is :give(piece) { share.refusal(piece) is none }
+  claim if result is :give(piece) { piece <= smallest and share.refusal(piece) is none }
 
   // A hint always comes. The search recurses once for each size, so the stack is no worry.
   claim terminates
   claim never panics except ["deep recursion"]
 
-  if rest_of_win(share.puzzle, share.pieces) is some(more) {
+  barred = bread.sizes_beyond(smallest).filter(piece => not share.pieces.has(piece))
+  if rest_of_win(share.puzzle, share.pieces, barred) is some(more) {
     next = more.first() else return :already_won
 
     // The rest of that win shows that the share can still be won after this piece.
@@ -95,9 +119,11 @@ pub fn advise(share: Share) -> Hint {
 
   // Blame the first piece that spoiled the share, since the ones before it can all stay.
   for at, piece in share.pieces {
-    invariant can_win(share.puzzle, share.pieces[..at])
+    invariant can_finish(share, share.pieces[..at], smallest)
 
-    if rest_of_win(share.puzzle, share.pieces[..at + 1]) is none { return :take_back(piece) }
+    if rest_of_win(share.puzzle, share.pieces[..at + 1], barred) is none {
+      return :take_back(piece)
+    }
   }
 
   prove share.pieces[..share.pieces.size] == share.pieces

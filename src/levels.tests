@@ -4,11 +4,14 @@ import ./hint
 import ./plain_math
 import ./share { Share }
 
-fn follow_hints(edit share: Share) {
+fn follow_hints(edit share: Share, smallest: bread.Piece) {
   // Each piece goes back at most once, and then each piece of a win is handed out.
   for _ in 0..share.pieces.size + share.puzzle.greedy.size {
-    match hint.advise(share) {
-      :give(piece) => share.give(piece)
+    match hint.advise(share, smallest) {
+      :give(piece) => {
+        expect piece <= smallest
+        share.give(piece)
+      }
       :take_back(piece) => share.take_back(piece)
       :already_won => return
     }
@@ -38,14 +41,18 @@ test "every level can be won, and its hints agree with the model after any two p
   expect not wins.is_empty()
   expect puzzle.greedy == plain_math.greedy(puzzle.loaves, puzzle.workers)
 
+  // These are the whole row, and the shortest that can win.
+  smallest = each<bread.Piece>(24, puzzle.smallest_needed)
   for cut in plain_math.choices(2) {
     var share = Share.new(puzzle)
     for piece in cut {
       share.give(piece) catch _ {}
     }
 
-    reachable = wins.filter(win => share.pieces.all(piece => win.has(piece)))
-    match hint.advise(share) {
+    reachable = wins
+      .filter(win => share.pieces.all(piece => win.has(piece)))
+      .filter(win => win.all(size => size <= smallest or share.pieces.has(size)))
+    match hint.advise(share, smallest) {
       :give(piece) => expect not share.pieces.has(piece) and reachable.any(win => win.has(piece))
       :take_back(piece) => expect share.pieces.has(piece) and reachable.is_empty()
       :already_won => expect wins.has(share.pieces.map(piece => Int(piece)))
@@ -53,14 +60,18 @@ test "every level can be won, and its hints agree with the model after any two p
   }
 }
 
-test "following the hints wins from any pieces" (choice: u8, cut: List<bread.Piece>) {
+test "following the hints wins from any pieces, with any row that can win" (
+  choice: u8,
+  cut: List<bread.Piece>,
+  row_end: bread.Piece,
+) {
   puzzle = all[choice % all.size].puzzle
   var share = Share.new(puzzle)
   for piece in cut {
     share.give(piece) catch _ {}
   }
 
-  follow_hints(edit share)
+  follow_hints(edit share, each<bread.Piece>(24, max(row_end, puzzle.smallest_needed)))
 
   sizes = share.pieces.map(piece => Int(piece))
   expect plain_math.is_exact(sizes, puzzle.loaves, puzzle.workers)

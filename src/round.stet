@@ -124,11 +124,12 @@ pub fn Round.take_back(edit self, piece: Piece) {
 pub fn Round.start_over(edit self) { @share = Share.new(@share.puzzle) }
 
 // Each new hint costs a star, but a win always earns one.
-pub fn Round.ask_for_hint(edit self) -> Hint {
-  claim result == hint.advise(@share) and @share == old @share
+pub fn Round.ask_for_hint(edit self, smallest: Piece) -> Hint {
+  proved require @share.puzzle.smallest_needed <= smallest
+  claim result == hint.advise(@share, smallest) and @share == old @share
   claim is_charged_for(result, old self, self)
 
-  advice = hint.advise(@share)
+  advice = hint.advise(@share, smallest)
   if not @hints_given.has(advice) {
     @hints_given.push(advice)
     @stars_on_offer = max(@stars_on_offer - 1, 1)

@@ -16,7 +16,7 @@ test "whatever a hint says must go back, there's no winning without that" {
         share.give(size) catch _ {}
       }
 
-      said = notice(:hinted(hint.advise(share)))
+      said = notice(:hinted(hint.advise(share, 24)))
       can_all_stay = wins.any(win => share.pieces.all(piece => win.has(piece)))
       expect said.contains("must go back") == not can_all_stay
       for size in wins.flat_map(win => win) { expect not said.contains("1/{size} must go back") }
