@@ -10,6 +10,9 @@ pub const loaf = 5_354_228_880
 // A size that the player can pick, named by its denominator: 4 is a quarter of a loaf.
 pub type Piece = Int where fewest_parts <= it <= most_parts
 
+// Where the row of sizes may end. It always has 1/10, since typing a 1 chooses that.
+pub type Smallest = Int where 10 <= it <= most_parts
+
 // The sizes that are left out when the row ends at `smallest`.
 pub fn sizes_beyond(smallest: Piece) -> List<Piece> {
   claim every piece: Piece { result.has(piece) == (piece > smallest) }

@@ -1,7 +1,7 @@
 // The state of the game, and what the player can do to it. This knows nothing about the screen.
-import ./bread { Piece, weight }
+import ./bread { Piece, Smallest, weight }
 import ./hint { Hint, is_sound }
-import ./levels { per_place }
+import ./levels { Direction, per_place }
 import ./record { Record }
 import ./round { Round, follows, is_charged_for }
 import ./scribe { Name }
@@ -59,6 +59,8 @@ pub type Game {
   // Whether the question about quitting covers that page.
   pub readonly is_leaving: Bool = false,
   pub readonly level: Size = 0,
+  // Where the row of sizes ends in this sitting.
+  pub readonly smallest: Smallest = bread.most_parts,
   pub readonly selected: Piece = 2,
   pub readonly notice: Notice? = none,
   // This is false from when a save fails until one works.
@@ -72,6 +74,9 @@ pub type Game {
   // The screen takes the task from the level and the share from the round, so they have to agree.
   claim @rounds.size == levels.all.size
   claim every at, played in @rounds { played.share.puzzle == levels.all[at].puzzle }
+
+  // The player is never in a puzzle that the row's sizes can't win.
+  claim @rounds[@level].share.puzzle.is_open(@smallest)
 
   // A notice never outlives the share that it's about, and a hint's piece stays selected.
   claim if @notice is some(shown) { is_true_of(shown, @rounds[@level].share) }
@@ -145,6 +150,18 @@ pub fn Game.record(self) -> Record {
   Record { puzzles, level: @level, has_seen_finale: @has_seen_finale }
 }
 
+// Ends the row at `smallest`, and moves on if that closes the current puzzle.
+pub fn Game.set_smallest(edit self, smallest: Smallest) {
+  claim @smallest == smallest and @selected == 2
+  claim @rounds == old @rounds and @saved_stars == old @saved_stars
+  claim if (old self).share().puzzle.is_open(smallest) { @record() == (old self).record() }
+
+  @notice = none
+  @selected = bread.fewest_parts
+  @level = levels.first_open(@level, :forward, smallest)
+  @smallest = smallest
+}
+
 pub fn Game.note_save(edit self, has_worked: Bool) {
   @is_saved = has_worked
   if has_worked { @saved_stars = @stars() }
@@ -155,6 +172,8 @@ pub fn Game.unsaved_stars(self) -> Int { @stars() - @saved_stars }
 pub fn Game.round(self) -> read Round { @rounds[@level] }
 
 pub fn Game.share(self) -> read Share { @rounds[@level].share }
+
+pub fn Game.is_open(self, level: Int) -> Bool { @rounds[level].share.puzzle.is_open(@smallest) }
 
 pub fn Game.stars(self) -> Int { @rounds.sum(played => played.stars) }
 
@@ -250,7 +269,7 @@ pub fn Game.act(edit self, action: Action, now: Duration) {
     :start_over => @rounds[@level].start_over()
     :hint => @ask_for_hint()
     :next_level => @go_on()
-    :previous_level => @go_to(@level - 1)
+    :previous_level => @go_to(@level - 1, :backward)
     :help => @page = :welcome
     :show_map => @page = :map(@level)
   }
@@ -270,6 +289,7 @@ pub fn Game.act_on_map(edit self, action: MapAction) {
       :right => @page is :map(next) and next == row * 6 + min(column + 1, 5)
       :up => @page is :map(next) and next == max(row - 1, 0) * 6 + column
       :down => @page is :map(next) and next == min(row + 1, 3) * 6 + column
+      :visit if not (old self).is_open(cursor) => self == old self
       :visit => @page is :puzzle and @level == cursor and @selected == 2
       :go_back => @page is :puzzle
     }
@@ -285,7 +305,7 @@ pub fn Game.act_on_map(edit self, action: MapAction) {
     :right => if cursor % per_place < per_place - 1 { @page = :map(cursor + 1) }
     :up => if cursor >= per_place { @page = :map(cursor - per_place) }
     :down => if cursor + per_place < @rounds.size { @page = :map(cursor + per_place) }
-    :visit => {
+    :visit => if @is_open(cursor) {
       @notice = none
       @go_to(cursor)
       @page = :puzzle
@@ -325,11 +345,11 @@ fn Game.go_on(edit self) {
   @has_seen_finale = true
 }
 
-// The first level follows the last.
-fn Game.go_to(edit self, level: Int) {
+// This passes over any closed puzzles.
+fn Game.go_to(edit self, level: Int, direction: Direction = :forward) {
   proved require @notice is none
 
-  @level = level.floor_mod(@rounds.size)
+  @level = levels.first_open(level, direction, @smallest)
   @selected = bread.fewest_parts
 }
 

@@ -95,7 +95,7 @@ proof fn begins_win(puzzle: Puzzle, cut: [Piece], more: [Piece]) {
 }
 
 pub fn advise(share: Share, smallest: Piece) -> Hint {
-  proved require share.puzzle.smallest_needed <= smallest
+  proved require share.puzzle.is_open(smallest)
   claim (result is :already_won) == share.wins_with(share.pieces)
   claim is_sound(result, share, smallest)
   claim makes_sense(result, share.puzzle)

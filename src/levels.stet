@@ -1,4 +1,5 @@
 // The puzzles, in the order that they're played.
+import ./bread { Smallest }
 import ./puzzle { Puzzle }
 
 pub data Level { place: Text, crew: Text, puzzle: Puzzle }
@@ -39,6 +40,21 @@ pub const all: List<Level> = [
   level("The Pyramid", 32, 35, "masons"),
   level("The Pyramid", 34, 35, "master builders"),
 ]
+
+pub type Direction = forward | backward
+
+// Returns `from` if it's open, or else the nearest level in that direction that is. The first level
+// follows the last.
+pub fn first_open(from: Int, direction: Direction, smallest: Smallest) -> Size {
+  claim result < all.size and all[result].puzzle.is_open(smallest)
+
+  for steps in 0..all.size {
+    at = (if direction is :forward { from + steps } else { from - steps }).floor_mod(all.size)
+    if all[at].puzzle.is_open(smallest) { return at }
+  }
+
+  panic("the first level is open with any row")
+}
 
 fn level(place: Str, loaves: Int, workers: Int, crew: Str) -> Level {
   puzzle = Puzzle.of(loaves, workers) else panic("greedy can't be beaten for {loaves}/{workers}")

@@ -1,9 +1,8 @@
 // The map, which has a row of tablets for each place, and a tablet for each puzzle.
-import extra/tui { Frame, Style }
+import extra/tui { Color, Frame, Style }
 import ./colors
 import ./game { Game }
 import ./levels { per_place }
-import ./round { Round }
 import ./words
 
 const landmark_width = 12
@@ -29,21 +28,19 @@ pub fn draw(edit frame: Frame, game: Game, cursor: Int) {
     frame.put(left, row + picture.size, levels.all[first].place, Style { bold: true })
     for level in first..first + per_place {
       corner = (left + landmark_width + (level - first) * tablet_width, row)
-      draw_tablet(edit frame, corner, level + 1, game.rounds[level], has_cursor: level == cursor)
+      draw_tablet(edit frame, corner, game, level, has_cursor: level == cursor)
     }
   }
 }
 
 // The cursor's tablet has an arrow and a double edge, so that it shows without color.
-fn draw_tablet(
-  edit frame: Frame,
-  corner: (Int, Int),
-  number: Int,
-  played: Round,
-  has_cursor: Bool,
-) {
+fn draw_tablet(edit frame: Frame, corner: (Int, Int), game: Game, level: Int, has_cursor: Bool) {
   (left, top) = corner
-  color = if played.is_solved() {
+  played = game.rounds[level]
+  is_open = game.is_open(level)
+  color: Color = if not is_open {
+    :usual
+  } else if played.is_solved() {
     colors.good
   } else if played.is_begun() {
     colors.advice
@@ -59,14 +56,14 @@ fn draw_tablet(
 
   puzzle = played.share.puzzle
   writing: [(Text, Style); 4] = [
-    (" {number} ", Style { bold: true, reverse: has_cursor }),
+    (" {level + 1} {if is_open { "" } else { "× " }}", Style { bold: true, reverse: has_cursor }),
     ("{puzzle.loaves}/{puzzle.workers}", Style { bold: has_cursor }),
     (words.stars(played.stars), Style { color: colors.crust, dim: not played.is_solved() }),
     (if played.is_begun() { " begun " } else { "" }, Style { color, bold: true }),
   ]
 
   for down, (text, style) in writing {
-    frame.put(left, top + down, outline[down], Style { color, bold: has_cursor })
+    frame.put(left, top + down, outline[down], Style { color, bold: has_cursor, dim: not is_open })
     frame.put(left + (tablet_width + 1 - text.char_count()) / 2, top + down, text, style)
   }
 }

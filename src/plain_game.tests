@@ -23,6 +23,7 @@ pub type Page = rules | puzzle | finale | question | map
 pub type Model {
   pub readonly page: Page = :puzzle,
   page_before_question: Page = :puzzle,
+  smallest: Int = 24,
   pub readonly selected: Int = 2,
   pub readonly has_quit: Bool = false,
   pub is_window_small: Bool = false,
@@ -53,10 +54,21 @@ pub fn Model.wait(edit self, pause: Duration) {
 }
 
 // The game ends, however that may be, and starts again.
-pub fn Model.restart(edit self) {
+pub fn Model.restart(edit self, smallest: Int) {
   Record { progress, level, has_seen_finale } = @record
   (record, is_saving_failing) = (@record, @is_saving_failing)
   self = Model { page: :rules, progress, level, has_seen_finale, record, is_saving_failing }
+  @smallest = smallest
+  if not @is_open(@level) { @move_on(1) }
+}
+
+fn Model.is_open(self, level: Int) -> Bool {
+  answers[level].wins.any(win => win.all(size => size <= @smallest))
+}
+
+fn Model.move_on(edit self, step: Int) {
+  (@level, @selected) = ((@level + step) % 24, 2)
+  if not @is_open(@level) { @move_on(step) }
 }
 
 fn Model.to_keep(self) -> Record {
@@ -112,8 +124,8 @@ fn Model.answer(edit self, key: Char, suggested: Int) {
     'r' => @progress[@level].pieces = []
     'h' => @hint(suggested)
     'n' if @solved() == 24 and not @has_seen_finale => (@page, @has_seen_finale) = (:finale, true)
-    'n' => (@level, @selected) = ((@level + 1) % 24, 2)
-    'p' => (@level, @selected) = ((@level + 23) % 24, 2)
+    'n' => @move_on(1)
+    'p' => @move_on(23)
     '?' => @page = :rules
     'm' => (@page, @cursor_row, @cursor_column) = (:map, @level / 6, @level % 6)
     else => @type_digit(earlier, "{key}")
@@ -126,6 +138,7 @@ fn Model.answer_on_map(edit self, key: Char) {
     '>' => @cursor_column = min(@cursor_column + 1, 5)
     '^' => @cursor_row = max(@cursor_row - 1, 0)
     'v' => @cursor_row = min(@cursor_row + 1, 3)
+    '\r' | ' ' if not @is_open(@cursor_row * 6 + @cursor_column) => {}
     '\r' | ' ' => (@page, @level, @selected) = (:puzzle, @cursor_row * 6 + @cursor_column, 2)
     'm' | 'e' => @page = :puzzle
     else => {}
@@ -250,6 +263,7 @@ pub fn Model.tablets(self) -> List<Text> {
   for at, played in @progress {
     (puzzle, top) = (levels.all[at].puzzle, at / 6 * 4)
     rows[top].push("{at + 1}")
+    if not @is_open(at) { rows[top].push("×") }
     if (at / 6, at % 6) == (@cursor_row, @cursor_column) { rows[top + 1].push("►") }
     rows[top + 1].push("{puzzle.loaves}/{puzzle.workers}")
     rows[top + 2].push(["☆☆☆", "★☆☆", "★★☆", "★★★"][played.stars])

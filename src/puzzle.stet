@@ -59,6 +59,9 @@ pub fn Puzzle.of(loaves: Int, workers: Int) -> Puzzle? {
   none
 }
 
+// Whether the player may have this puzzle, when the row of sizes ends at `smallest`.
+pub fn Puzzle.is_open(self, smallest: Piece) -> Bool { @smallest_needed <= smallest }
+
 test "nine loaves for twenty workers is a puzzle" {
   puzzle = Puzzle.of(9, 20) else panic("it was refused")
   expect puzzle.greedy == [3, 9, 180] and puzzle.solution == [4, 5]

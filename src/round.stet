@@ -125,7 +125,7 @@ pub fn Round.start_over(edit self) { @share = Share.new(@share.puzzle) }
 
 // Each new hint costs a star, but a win always earns one.
 pub fn Round.ask_for_hint(edit self, smallest: Piece) -> Hint {
-  proved require @share.puzzle.smallest_needed <= smallest
+  proved require @share.puzzle.is_open(smallest)
   claim result == hint.advise(@share, smallest) and @share == old @share
   claim is_charged_for(result, old self, self)
 

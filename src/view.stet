@@ -131,9 +131,10 @@ fn map_page(game: Game, cursor: Int) {
     ui.canvas((edit frame) => map.draw(edit frame, game, cursor))
   })
 
+  why_closed = "needs a piece smaller than 1/{game.smallest}"
   key_line([
     ("←↑↓→", "move"),
-    ("Enter or Space", "go there"),
+    if game.is_open(cursor) { ("Enter or Space", "go there") } else { ("×", why_closed) },
     ("M or Esc", "go back"),
     ("Q", "quit"),
   ])

@@ -643,13 +643,14 @@ fn Pair.set_saving_fails(edit self, is_failing: Bool) {
 }
 
 // Drops the game, whether or not it has quit, and starts again from what was saved.
-fn Pair.restart(edit self) {
+fn Pair.restart(edit self, smallest: bread.Smallest = 24) {
   @player = Player.on_welcome_page((76, 20))
   if Records.kept is some(saved) {
     @player.game = Game.restore(@player.game.name, saved) else panic("its own record was refused")
   }
 
-  @model.restart()
+  @player.game.set_smallest(smallest)
+  @model.restart(smallest)
   expect_agreement(@player.press(""), @model)
   @press("\r")
 }
@@ -774,6 +775,65 @@ test "a share of many small pieces still says exactly what's missing" {
   pair.press("p")
   for size in reverse 2..=24 { pair.press("{size}\r") }
   expect pair.model.pieces().size == 15
+}
+
+test "N and P go round just the puzzles that the row's sizes can win" {
+  set_time_limit(120s)
+  var pair = Pair {}
+  pair.restart(smallest: each(10..=24))
+  pair.press("{each("n", "p").repeat(24)}m")
+}
+
+test "with twelfths, nine puzzles are open" {
+  var pair = Pair {}
+  pair.restart(smallest: 12)
+  for number in [2, 3, 4, 5, 7, 8, 9, 10, 1] {
+    pair.press("n")
+    expect pair.player.game.level + 1 == number
+  }
+}
+
+test "the map marks a closed puzzle, says why, and won't go there" {
+  var pair = Pair {}
+  pair.restart(smallest: 12)
+  pair.press("m>>>>>\r ")
+  frame = pair.player.press("")
+  expect pair.player.game.page == :map(5) and tablets_in(frame)[0] == "1 2 3 4 5 6 ×"
+  expect rows_of(frame).last()
+    == "←↑↓→ move × needs a piece smaller than 1/12 M or Esc go back Q quit"
+  pair.press("<")
+  expect pair.player.press("").text().contains("Enter or Space go there")
+  pair.press("\r")
+  expect pair.player.game.level == 4
+}
+
+test "a scribe who left off in a closed puzzle starts in the next open one, and loses nothing" {
+  (left_at, starts_at) = each((5, 6), (23, 0))
+  var pair = Pair {}
+  pair.press("{"n".repeat(left_at)}h")
+  pair.win()
+  before = pair.player.game.rounds
+  pair.restart(smallest: 12)
+  expect pair.player.game.level == starts_at and pair.player.game.stars() == 2
+  pair.restart()
+  expect pair.player.game.level == left_at
+
+  pair.restart(smallest: 12)
+  pair.press("nm")
+  pair.restart()
+  expect pair.player.game.level == starts_at + 1 and pair.player.game.rounds == before
+}
+
+test "solving every open puzzle doesn't earn the finale" {
+  var pair = Pair {}
+  pair.restart(smallest: 10)
+  for _ in 0..9 {
+    pair.win()
+    pair.press("n")
+  }
+
+  game = pair.player.game
+  expect game.page is :puzzle and game.level == 0 and game.stars() == 27
 }
 
 const every_key = "<>^ve\r urhnpm?qy/0123456789"
