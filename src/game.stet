@@ -40,9 +40,9 @@ pub type Page = welcome | puzzle | finale | map(cursor: Size)
 // The answer to the player's last key.
 pub type Notice = refused(Piece, Refusal) | hinted(Hint) | took_back(Piece) | nothing_to_take_back
 
-spec fn is_true_of(notice: Notice, share: Share) -> Bool {
+spec fn is_true_of(notice: Notice, share: Share, smallest: Smallest) -> Bool {
   match notice {
-    :hinted(advice) => is_sound(advice, share, bread.most_parts)
+    :hinted(advice) => is_sound(advice, share, smallest)
     :refused(piece, :already_used) => share.pieces.has(piece)
     :refused(piece, :too_big(excess)) =>
       excess > 0 and weight(share.pieces + [piece]) == share.puzzle.portion + excess
@@ -75,12 +75,16 @@ pub type Game {
   claim @rounds.size == levels.all.size
   claim every at, played in @rounds { played.share.puzzle == levels.all[at].puzzle }
 
-  // The player is never in a puzzle that the row's sizes can't win.
+  // The chosen size is in the row, and the player is never in a puzzle that the row can't win.
+  claim @selected <= @smallest
   claim @rounds[@level].share.puzzle.is_open(@smallest)
 
-  // A notice never outlives the share that it's about, and a hint's piece stays selected.
-  claim if @notice is some(shown) { is_true_of(shown, @rounds[@level].share) }
-  claim if @notice is some(:hinted(:give(piece) | :take_back(piece))) { @selected == piece }
+  // A notice never outlives the share that it's about, and a hint's piece stays selected if it's in
+  // the row.
+  claim if @notice is some(shown) { is_true_of(shown, @rounds[@level].share, @smallest) }
+  claim if @notice is some(:hinted(:give(piece) | :take_back(piece))) and piece <= @smallest {
+    @selected == piece
+  }
 
   claim if @page is :map(cursor) { cursor < @rounds.size }
 
@@ -207,14 +211,18 @@ pub fn Game.act(edit self, action: Action, now: Duration) {
   }
 
   claim if is_playing and action is :take_back and not cut.is_empty() {
-    piece = if cut.has(old @selected) { old @selected } else { cut[cut.size - 1] }
+    piece = match old @notice {
+      some(:hinted(:take_back(blamed))) if blamed > @smallest => blamed
+      else => if cut.has(old @selected) { old @selected } else { cut[cut.size - 1] }
+    }
+
     @share().pieces == cut.filter(other => other != piece) and @notice == :took_back(piece)
   }
 
   claim if action is :take_back and cut.is_empty() { @rounds == old @rounds }
   claim if is_playing and action is :start_over { @share().pieces.is_empty() }
   claim if is_playing and action is :hint {
-    @share().pieces == cut and @notice == :hinted(hint.advise(@share(), bread.most_parts))
+    @share().pieces == cut and @notice == :hinted(hint.advise(@share(), @smallest))
   }
 
   // A hint is paid for, and nothing else is.
@@ -237,7 +245,7 @@ pub fn Game.act(edit self, action: Action, now: Duration) {
     alone = if digit == 0 { old @selected } else if digit == 1 { 10 } else { digit }
     @selected == match old @tens {
       some(first) if first.digit == 2 and now - first.typed_at > 1500ms => alone
-      some(first) if first.digit * 10 + digit <= 24 => first.digit * 10 + digit
+      some(first) if first.digit * 10 + digit <= @smallest => first.digit * 10 + digit
       else => alone
     }
   }
@@ -258,14 +266,14 @@ pub fn Game.act(edit self, action: Action, now: Duration) {
   }
 
   // The helpers below rely on this, since the last notice may not be true of the next share.
-  @notice = none
+  notice = @notice.take()
   tens = @tens.take()
   match action {
-    :bigger => if Piece.of(@selected - 1) is some(piece) { @selected = piece }
-    :smaller => if Piece.of(@selected + 1) is some(piece) { @selected = piece }
+    :bigger => @select(@selected - 1)
+    :smaller => @select(@selected + 1)
     :digit(digit) => @type_digit(tens, digit, now)
     :give => @give()
-    :take_back => @take_back()
+    :take_back => @take_back(notice)
     :start_over => @rounds[@level].start_over()
     :hint => @ask_for_hint()
     :next_level => @go_on()
@@ -353,19 +361,24 @@ fn Game.go_to(edit self, level: Int, direction: Direction = :forward) {
   @selected = bread.fewest_parts
 }
 
+// A number that isn't in the row leaves the chosen size as it was.
+fn Game.select(edit self, parts: Int) {
+  proved require @notice is none
+
+  if bread.fewest_parts <= parts <= @smallest { @selected = parts }
+}
+
 // Each digit picks a size at once, so 2 picks 1/2, and a 4 straight after it picks 1/24.
 fn Game.type_digit(edit self, tens: Tens?, digit: Digit, now: Duration) {
   proved require @notice is none
 
-  if tens is some(first)
-      and first.is_waiting(now)
-      and Piece.of(first.digit * 10 + digit) is some(piece) {
-    @selected = piece
+  if tens is some(first) and first.is_waiting(now) and first.digit * 10 + digit <= @smallest {
+    @selected = first.digit * 10 + digit
     return
   }
 
   if digit is 1 | 2 { @tens = Tens { digit, typed_at: now } }
-  if Piece.of(if digit == 1 { 10 } else { digit }) is some(piece) { @selected = piece }
+  @select(if digit == 1 { 10 } else { digit })
 }
 
 fn Game.give(edit self) {
@@ -374,24 +387,31 @@ fn Game.give(edit self) {
   @rounds[@level].give(@selected) catch reason { @notice = :refused(@selected, reason) }
 }
 
-// Takes back the selected size if it's in the share, and otherwise the latest piece.
-fn Game.take_back(edit self) {
+// Takes back the piece that a hint has just named, since one that's beyond the row can't be
+// selected. Otherwise it's the selected size if that's in the share, or else the latest piece.
+fn Game.take_back(edit self, last_notice: Notice?) {
   proved require @notice is none
 
-  if not @share().pieces.has(@selected) {
-    @selected = @share().pieces.last() else {
-      @notice = :nothing_to_take_back
-      return
-    }
+  latest = @share().pieces.last() else {
+    @notice = :nothing_to_take_back
+    return
   }
 
-  @rounds[@level].take_back(@selected)
-  @notice = :took_back(@selected)
+  piece = match last_notice {
+    some(:hinted(:take_back(blamed))) => blamed
+    else => if @share().pieces.has(@selected) { @selected } else { latest }
+  }
+
+  @select(piece)
+  @rounds[@level].take_back(piece)
+  @notice = :took_back(piece)
 }
 
 // A hint selects its piece, so that one more key follows it.
 fn Game.ask_for_hint(edit self) {
-  advice = @rounds[@level].ask_for_hint(bread.most_parts)
-  if advice is :give(piece) | :take_back(piece) { @selected = piece }
+  proved require @notice is none
+
+  advice = @rounds[@level].ask_for_hint(@smallest)
+  if advice is :give(piece) | :take_back(piece) { @select(piece) }
   @notice = :hinted(advice)
 }

@@ -1,16 +1,16 @@
 // The row of sizes to choose from, each written as a 1 over its denominator.
 import extra/tui { Frame, Style }
-import ./bread { Piece, fewest_parts, most_parts }
+import ./bread { Piece, Smallest, fewest_parts }
 import ./colors
 import ./share { Share }
 
 pub const height = 2
 
-pub fn draw(edit frame: Frame, share: Share, selected: Piece) {
-  count = most_parts - fewest_parts + 1
+pub fn draw(edit frame: Frame, share: Share, selected: Piece, smallest: Smallest) {
+  count = smallest - fewest_parts + 1
   step = frame.columns / count
   left = (frame.columns - step * count) / 2
-  for piece in fewest_parts..=most_parts {
+  for piece in fewest_parts..=smallest {
     refusal = share.refusal(piece)
     is_used = refusal is some(:already_used)
     style = Style {

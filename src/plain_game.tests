@@ -35,6 +35,8 @@ pub type Model {
   cursor_column: Int = 0,
   progress: List<Progress> = List.filled(24, Progress {}),
   notice: Text = "",
+  // The piece that the notice says to take back.
+  blamed: Int? = none,
   // The last key, if it was a digit that began a number.
   typed: Text = "",
   since_last_key: Duration = 0s,
@@ -45,7 +47,9 @@ pub fn Model.new() -> Model { Model {} }
 
 pub fn Model.pieces(self) -> List<Int> { @progress[@level].pieces }
 
-pub fn Model.a_win(self) -> List<Int> { answers[@level].wins[0] }
+pub fn Model.a_win(self) -> List<Int> { @wins_in_row(@level)[0] }
+
+pub fn Model.is_told_to_take_back(self) -> Bool { @blamed is not none }
 
 // After more than a second and a half, it's as if another key had followed a 2.
 pub fn Model.wait(edit self, pause: Duration) {
@@ -62,9 +66,11 @@ pub fn Model.restart(edit self, smallest: Int) {
   if not @is_open(@level) { @move_on(1) }
 }
 
-fn Model.is_open(self, level: Int) -> Bool {
-  answers[level].wins.any(win => win.all(size => size <= @smallest))
+fn Model.wins_in_row(self, level: Int) -> List<List<Int>> {
+  answers[level].wins.filter(win => win.all(size => size <= @smallest))
 }
+
+fn Model.is_open(self, level: Int) -> Bool { not @wins_in_row(level).is_empty() }
 
 fn Model.move_on(edit self, step: Int) {
   (@level, @selected) = ((@level + step) % 24, 2)
@@ -116,11 +122,12 @@ fn Model.answer(edit self, key: Char, suggested: Int) {
 
   if replace(edit @page, :puzzle) is not :puzzle { return }
   @notice = ""
+  blamed = @blamed.take()
   match key {
     '<' => @selected = max(@selected - 1, 2)
-    '>' => @selected = min(@selected + 1, 24)
+    '>' => @selected = min(@selected + 1, @smallest)
     '\r' | ' ' => @hand_out()
-    'u' => @take_back()
+    'u' => @take_back(blamed else @selected)
     'r' => @progress[@level].pieces = []
     'h' => @hint(suggested)
     'n' if @solved() == 24 and not @has_seen_finale => (@page, @has_seen_finale) = (:finale, true)
@@ -146,17 +153,17 @@ fn Model.answer_on_map(edit self, key: Char) {
 }
 
 fn Model.type_digit(edit self, earlier: Str, digit: Str) {
-  if earlier != "" and size_named("{earlier}{digit}") is some(size) {
+  if earlier != "" and @size_named("{earlier}{digit}") is some(size) {
     @selected = size
   } else {
-    @selected = size_named(if digit == "1" { "10" } else { digit }) else @selected
+    @selected = @size_named(if digit == "1" { "10" } else { digit }) else @selected
     if digit != "0" { @typed = digit }
   }
 }
 
-fn size_named(number: Str) -> Int? {
+fn Model.size_named(self, number: Str) -> Int? {
   size = try number.to_int()
-  if 2 <= size <= 24 { size } else { none }
+  if 2 <= size <= @smallest { size } else { none }
 }
 
 fn Model.hand_out(edit self) {
@@ -171,16 +178,17 @@ fn Model.hand_out(edit self) {
   }
 }
 
-fn Model.take_back(edit self) {
+fn Model.take_back(edit self, wanted: Int) {
   pieces = @pieces()
   if pieces.is_empty() {
     @notice = "There's nothing to take back."
     return
   }
 
-  if not pieces.has(@selected) { @selected = pieces[pieces.size - 1] }
-  @progress[@level].pieces = pieces.filter(size => size != @selected)
-  @notice = "You took back 1/{@selected}."
+  gone = if pieces.has(wanted) { wanted } else { pieces[pieces.size - 1] }
+  if gone <= @smallest { @selected = gone }
+  @progress[@level].pieces = pieces.filter(size => size != gone)
+  @notice = "You took back 1/{gone}."
 }
 
 fn Model.hint(edit self, suggested: Int) {
@@ -194,15 +202,18 @@ fn Model.hint(edit self, suggested: Int) {
   } else {
     var good = 0
     while @can_win(pieces[..good + 1]) { good += 1 }
-    @selected = pieces[good]
-    @notice = "Hint: to win, a piece must go back. Press Backspace to take back 1/{@selected}."
+    @blamed = pieces[good]
+    if pieces[good] <= @smallest { @selected = pieces[good] }
+    @notice = "Hint: to win, a piece must go back. Press Backspace to take back 1/{pieces[good]}."
   }
 
   _ = @progress[@level].hints.add(@notice)
 }
 
 fn Model.can_win(self, pieces: [Int]) -> Bool {
-  answers[@level].wins.any(win => pieces.all(size => win.has(size)))
+  answers[@level].wins
+    .filter(win => win.all(size => size <= @smallest or @pieces().has(size)))
+    .any(win => pieces.all(size => win.has(size)))
 }
 
 fn Model.is_won(self) -> Bool { answers[@level].wins.has(@pieces().sorted()) }
@@ -253,7 +264,7 @@ pub fn Model.rows(self) -> List<Text> {
       "Press Y to quit, or Enter to keep playing.",
     ]
     :map => ["Abcdefghijkl's map · {@solved()} of 24 solved {@rank()} · ★ {@stars()}"]
-    :puzzle => [@header(), @share_row(), @standing(), @notice, @ticks(), sizes_row]
+    :puzzle => [@header(), @share_row(), @standing(), @notice, @ticks(), @sizes()]
   }
 }
 
@@ -275,10 +286,10 @@ pub fn Model.tablets(self) -> List<Text> {
   rows.map(row => row.join(" "))
 }
 
-const sizes_row = "2 3 4 5 6 7 8 9 10 11 12 13 14 15 16 17 18 19 20 21 22 23 24"
+fn Model.sizes(self) -> Text { List.filled_by(@smallest - 1, at => "{at + 2}").join(" ") }
 
 fn Model.ticks(self) -> Text {
-  List.filled_by(23, at => if @pieces().has(at + 2) { "✓" } else { "1" }).join(" ")
+  List.filled_by(@smallest - 1, at => if @pieces().has(at + 2) { "✓" } else { "1" }).join(" ")
 }
 
 fn Model.header(self) -> Text {

@@ -108,7 +108,7 @@ fn board(game: Game, rows: Int) {
       notice_line(game.notice)
       ui.canvas(
         height: :fixed(picker.height),
-        (edit frame) => picker.draw(edit frame, share, game.selected),
+        (edit frame) => picker.draw(edit frame, share, game.selected, game.smallest),
       )
     })
   })

@@ -686,6 +686,11 @@ fn expect_agreement(frame: Frame, model: Model) {
   expect highlighted.map(run => run.text).join("").trim() == "{model.selected}"
 }
 
+fn Pair.obey_hint(edit self) {
+  @press("h")
+  @press(if @model.is_told_to_take_back() { "u" } else { "\r" })
+}
+
 fn Pair.win(edit self) {
   @press("r")
   for size in @model.a_win() { @press("{size}\r") }
@@ -836,6 +841,93 @@ test "solving every open puzzle doesn't earn the finale" {
   expect game.page is :puzzle and game.level == 0 and game.stars() == 27
 }
 
+test "the right arrow stops at the end of any row" {
+  var pair = Pair {}
+  smallest = each(10..=24)
+  pair.restart(smallest)
+  pair.press(">".repeat(smallest))
+  expect pair.player.game.selected == smallest
+}
+
+test "two digits join only if they make a size in the row" {
+  (smallest, typed, size) = each(
+    (12, "12", 12),
+    (12, "13", 3),
+    (12, "20", 2),
+    (12, "212", 12),
+    (10, "10", 10),
+    (10, "11", 10),
+    (10, "12", 2),
+    (20, "20", 20),
+    (20, "21", 10),
+    (23, "24", 4),
+  )
+  var pair = Pair {}
+  pair.restart(smallest)
+  pair.press(typed)
+  expect pair.player.game.selected == size
+}
+
+// Types with the whole row, and comes back with a shorter one.
+fn Pair.back_after(typed: Str, smallest: bread.Smallest) -> Pair {
+  var pair = Pair {}
+  pair.press(typed)
+  pair.restart(smallest)
+  pair
+}
+
+test "a piece from beyond the row can be taken back, but not handed out again" {
+  var pair = Pair.back_after("5\r17\r", smallest: 12)
+  expect pair.player.game.share().pieces == [5, 17]
+  pair.press("9u\r")
+  expect pair.player.game.share().pieces == [5, 9]
+}
+
+test "Backspace follows a hint about a piece beyond the row, while that hint shows" {
+  (typed, kept) = each(("hu", 5), ("5hu", 5), ("h/u", 5), ("h>u", 17))
+  var pair = Pair.back_after("17\r5\r", smallest: 12)
+  pair.press(typed)
+  expect pair.player.game.share().pieces == [kept]
+}
+
+test "a hint never suggests a size beyond the row, but builds on one that's cut" {
+  // 31/72 is 1/3 + 1/18 + 1/24 or 1/4 + 1/8 + 1/18.
+  var pair = Pair.back_after("ppppp3\r24\r", smallest: 18)
+  pair.press("h\r")
+  expect pair.player.game.share().pieces == [3, 24, 18] and pair.player.game.stars() == 2
+  pair.press("uuh")
+  expect pair.player.game.notice == :hinted(:take_back(3))
+}
+
+test "every open puzzle can be won by its hints, with any row" {
+  set_time_limit(120s)
+  var pair = Pair {}
+  pair.restart(smallest: each(10..=24))
+  while not pair.player.game.round().is_solved() {
+    while not pair.player.game.round().is_solved() { pair.press("h\r") }
+    pair.press("n")
+  }
+
+  game = pair.player.game
+  for at, played in game.rounds { expect played.is_solved() == game.is_open(at) }
+}
+
+type Cut = List<bread.Piece> where it.size <= 5
+
+test "doing as the hints say wins, whatever was cut with a longer row" (
+  level: u8,
+  cut: Cut,
+  row_end: bread.Smallest,
+) {
+  set_time_limit(120s)
+  (row, column) = (level / 6 % 4, level % 6)
+  typed = "m{"v".repeat(row)}{">".repeat(column)}\r{cut.map(size => "{size}\r").join("")}"
+  puzzle = levels.all[row * 6 + column].puzzle
+  var pair = Pair.back_after(typed, smallest: max(row_end, puzzle.smallest_needed))
+  for _ in 0..cut.size + puzzle.greedy.size { pair.obey_hint() }
+  expect pair.player.game.share().standing() is :won
+}
+
 const every_key = "<>^ve\r urhnpm?qy/0123456789"
 
 fn key_chosen_by(choice: u8) -> Text { "{Char(every_key[choice % every_key.size])}" }
@@ -862,6 +954,7 @@ type Move =
   | in_small_window(u8, u8)
   | set_saving_fails(Bool)
   | restart
+  | restart_with(bread.Smallest)
   | on_map(u8, u8, u8)
 
 type Moves = List<Move> where it.size <= 25
@@ -880,10 +973,7 @@ test "whatever is played, the screen agrees with the plain model" (
       :key(choice) => pair.press(key_chosen_by(choice))
       :hand_out(size) => pair.press("{size}\r")
       :take_back(size) => pair.press("{size}u")
-      :obey_hint => {
-        pair.press("h")
-        pair.press(if pair.model.pieces().has(pair.model.selected) { "u" } else { "\r" })
-      }
+      :obey_hint => pair.obey_hint()
       :win => pair.win()
       :next => pair.press("n")
       :in_small_window(first, second) =>
@@ -893,6 +983,7 @@ test "whatever is played, the screen agrees with the plain model" (
         "m{["<", ">", "^", "v"][first % 4]}{key_chosen_by(second)}{key_chosen_by(third)}"
       )
       :restart => pair.restart()
+      :restart_with(smallest) => pair.restart(smallest)
       :wait(tenths) => pair.wait(100ms * tenths)
       :type_slowly(size, tenths) => for digit in "{size}".chars {
         pair.press("{digit}")
