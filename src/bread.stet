@@ -11,7 +11,7 @@ pub const loaf = 5_354_228_880
 pub type Piece = Int where fewest_parts <= it <= most_parts
 
 // Where the row of sizes may end. It always has 1/10, since typing a 1 chooses that.
-pub type Smallest = Int where 10 <= it <= most_parts
+pub type Smallest = Int where 10 <= it <= most_parts, "has to be a whole number from 10 to 24"
 
 // The sizes that are left out when the row ends at `smallest`.
 pub fn sizes_beyond(smallest: Piece) -> List<Piece> {

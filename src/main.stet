@@ -1,4 +1,4 @@
-// loaves [NAME]
+// loaves [NAME] [--smallest N]
 //
 // Runs the game on the terminal until the player quits.
 import cli
@@ -7,6 +7,7 @@ import screen_io { ScreenIo }
 import terminal
 import extra/term_ui as ui
 import ./archive { Desk, DeskState, OnDisk }
+import ./bread { Smallest }
 import ./game { Game }
 import ./saving { Records }
 import ./scribe { Name }
@@ -17,10 +18,11 @@ claim never uses files except [files.read, archive.lock, archive.write]
 
 // Share bread among Egyptian workers, in fewer pieces than the greedy method.
 data Options {
-  name: Name?,  // the scribe who is playing, or else Guest
+  name: Name?,              // the scribe who is playing, or else Guest
+  smallest: Smallest = 24,  // end the row of sizes at 1/N, where N is from 10 to 24
 }
 
-Options is cli.Cli { name as "NAME" }
+Options is cli.Cli { name as "NAME", smallest as "--smallest N" }
 
 // How long the program has to finish after a signal such as SIGTERM.
 const time_to_stop = 5s
@@ -41,11 +43,11 @@ fn run_on_screen(edit game: Game) -> ui.Ending {
 fn main() -> u8 {
   options = cli.read<Options>("loaves") catch e { return cli.report(e) }
   with Desk = DeskState.new() {
-    with Records = OnDisk {} { play(options.name else scribe.guest) }
+    with Records = OnDisk {} { play(options.name else scribe.guest, options.smallest) }
   }
 }
 
-fn play(name: Name) -> u8 {
+fn play(name: Name, smallest: Smallest) -> u8 {
   var game = archive.open(name) catch refusal {
     return match refusal {
       :already_playing => io.report(1, "loaves: {name} is already playing in another window")
@@ -54,6 +56,7 @@ fn play(name: Name) -> u8 {
     }
   }
 
+  game.set_smallest(smallest)
   ending = run_on_screen(edit game) catch e {
     return io.report(1, "loaves: can't use the terminal: {e}")
   }

@@ -33,6 +33,19 @@ fn start(name: Str, stars: Int) -> HostProcess {
   window
 }
 
+// The same, for a whole command line.
+fn start_with(arguments: Str, stars: Int) -> HostProcess {
+  window = start_command(arguments, has_terminal: true)
+  press(window, "", "You have {stars} star")
+  press(window, "\r", "Your share:")
+  window
+}
+
+// Whether the screen has this whole row, with one space between words.
+fn has_row(window: HostProcess, row: Str) -> Bool {
+  screen_of(window).lines().any(line => line.words().list().join(" ") == row)
+}
+
 fn interrupt(window: HostProcess, keys: Str) {
   window.type_text("{keys}\x03")
   expect window.wait_for_exit(1s) == 130
@@ -173,5 +186,83 @@ test "whatever fails, what was shown as saved comes back" with scenarios {
     if seen.contains("★ 3") and not seen.contains("Not saved") {
       expect screen_of(again).contains("★ 3") and screen_of(again).contains("1/4 + 1/5")
     }
+  })
+}
+
+test "with --smallest 12, the row and the right arrow end at a twelfth" with scenarios {
+  on_new_machine(() => {
+    window = start_with("--smallest 12", stars: 0)
+    expect has_row(window, "2 3 4 5 6 7 8 9 10 11 12")
+    press(window, "{"\x1b[C".repeat(20)}\r", "short by 11/30 of")
+    expect has_row(window, "Your share: 1/12 1 piece")
+    press(window, "\x1b[D\r", "short by 91/330 of")
+    expect has_row(window, "Your share: 1/12 + 1/11 2 pieces")
+  })
+}
+
+test "with --smallest 12, 15 and 24 are a fifth and a quarter, which still win" with scenarios {
+  on_new_machine(() => {
+    window = start_with("--smallest 12", stars: 0)
+    expect has_row(window, "Greedy method: 1/3 + 1/9 + 1/180 3 pieces")
+    press(window, "15\r", "short by 1/4 of")
+    expect has_row(window, "Your share: 1/5 1 piece")
+    press(window, "24\r", "Solved ★★★")
+    expect has_row(window, "Your share: 1/5 + 1/4 2 pieces")
+  })
+}
+
+test "a scribe has one record with --smallest or without, and it isn't saved" with scenarios {
+  on_new_machine(() => {
+    first = start_with("Amira --smallest 10", stars: 0)
+    press(first, "4\r5\rnh", "Hint: hand out 1/4.")
+    press(first, "\r7\r", "Solved ★★☆")
+    quit(first, "")
+
+    second = start("Amira", stars: 5)
+    expect screen_of(second).contains("Puzzle 2 of")
+    expect has_row(second, "2 3 4 5 6 7 8 9 10 11 12 13 14 15 16 17 18 19 20 21 22 23 24")
+    quit(second, "")
+
+    expect has_row(start_with("--smallest 10 amira", stars: 5), "2 3 4 5 6 7 8 9 10")
+  })
+}
+
+test "--smallest 24 is the same as leaving it out" with scenarios {
+  on_new_machine(() => {
+    (given, left_out) = (start_with("--smallest 24", stars: 0), start("Ben", stars: 0))
+    press(given, "24\r", "short by 49/120 of")
+    press(left_out, "24\r", "short by 49/120 of")
+    expect has_row(given, "Your share: 1/24 1 piece") and screen_of(given) == screen_of(left_out)
+  })
+}
+
+test "a sitting that can't open a puzzle still saves, and keeps what's in that one" with scenarios {
+  on_new_machine(() => {
+    quit(start("Amira", stars: 0), "ph\r17\r")
+    shorter = start_with("Amira --smallest 12", stars: 0)
+    press(shorter, "4\r5\r", "Puzzle 1 of 24 · Solved ★★★")
+    shorter.signal(:kill)
+
+    whole = start("Amira", stars: 3)
+    press(whole, "p", "Puzzle 24 of 24 · Worth 2 stars")
+    expect has_row(whole, "Your share: 1/2 + 1/17 2 pieces")
+  })
+}
+
+test "a bad --smallest gets a message and status 2, and makes no record" with scenarios {
+  on_new_machine(
+    () => for value in ["9", "25", "twelve", "1/12", "12.5", "-12", ""] {
+      ended = scenarios.run_command("Amira --smallest {value}", has_terminal: true)
+      expect ended.exit_code == 2 and (ended.stdout + ended.stderr).contains("--smallest")
+      expect read_file(amiras_record) is none
+    }
+  )
+}
+
+test "the help describes --smallest" with scenarios {
+  on_new_machine(() => {
+    ended = scenarios.run_command("--help")
+    expect ended.exit_code == 0
+    expect ended.stdout.contains("--smallest N") and ended.stdout.contains("10 to 24")
   })
 }

@@ -868,6 +868,16 @@ test "two digits join only if they make a size in the row" {
   expect pair.player.game.selected == size
 }
 
+test "with fifteenths in the smallest window, 1 and 5 join, but 1 and 6 don't" {
+  var pair = Pair {}
+  pair.restart(smallest: 15)
+  pair.press("15\r")
+  expect pair.model.pieces() == [15] and pair.player.press("").text().contains("short by 23/60 of")
+  pair.press("16\r")
+  expect pair.model.pieces() == [15, 6]
+  expect pair.player.press("").text().contains("short by 13/60 of")
+}
+
 // Types with the whole row, and comes back with a shorter one.
 fn Pair.back_after(typed: Str, smallest: bread.Smallest) -> Pair {
   var pair = Pair {}
