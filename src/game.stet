@@ -159,6 +159,7 @@ pub fn Game.set_smallest(edit self, smallest: Smallest) {
   claim @smallest == smallest and @selected == 2
   claim @rounds == old @rounds and @saved_stars == old @saved_stars
   claim if (old self).share().puzzle.is_open(smallest) { @record() == (old self).record() }
+  claim never panics
 
   @notice = none
   @selected = bread.fewest_parts
@@ -192,6 +193,7 @@ pub fn Game.act(edit self, action: Action, now: Duration) {
     every at, was in old @rounds { @rounds[at].stars == was.stars }
   }
 
+  claim @smallest == old @smallest
   claim if action is not :next_level | :previous_level { @level == old @level }
   claim if action is not :give | :take_back | :start_over | :hint { @rounds == old @rounds }
 
@@ -287,7 +289,7 @@ pub fn Game.act(edit self, action: Action, now: Duration) {
 pub fn Game.is_on_map(self) -> Bool { @page is :map(_) and not @is_leaving }
 
 pub fn Game.act_on_map(edit self, action: MapAction) {
-  claim @rounds == old @rounds and @saved_stars == old @saved_stars
+  claim @rounds == old @rounds and @saved_stars == old @saved_stars and @smallest == old @smallest
 
   // The cursor moves one step, and stops at the edges of four rows of six.
   claim if old @page is :map(cursor) {
@@ -355,7 +357,7 @@ fn Game.go_on(edit self) {
 
 // This passes over any closed puzzles.
 fn Game.go_to(edit self, level: Int, direction: Direction = :forward) {
-  proved require @notice is none
+  proved require @notice is none, -1 <= level <= @rounds.size
 
   @level = levels.first_open(level, direction, @smallest)
   @selected = bread.fewest_parts
@@ -391,6 +393,7 @@ fn Game.give(edit self) {
 // selected. Otherwise it's the selected size if that's in the share, or else the latest piece.
 fn Game.take_back(edit self, last_notice: Notice?) {
   proved require @notice is none
+  proved require if last_notice is some(:hinted(:take_back(blamed))) { @share().pieces.has(blamed) }
 
   latest = @share().pieces.last() else {
     @notice = :nothing_to_take_back

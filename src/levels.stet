@@ -46,9 +46,17 @@ pub type Direction = forward | backward
 // Returns `from` if it's open, or else the nearest level in that direction that is. The first level
 // follows the last.
 pub fn first_open(from: Int, direction: Direction, smallest: Smallest) -> Size {
+  proved require -1 <= from <= all.size
   claim result < all.size and all[result].puzzle.is_open(smallest)
+  claim if 0 <= from < all.size and all[from].puzzle.is_open(smallest) { result == from }
+  claim never panics
 
+  // The search never gets past the first level.
+  spec steps_to_first = (if direction is :forward { -from } else { from }).floor_mod(all.size)
+  prove all[0].puzzle.is_open(smallest)
   for steps in 0..all.size {
+    invariant steps <= steps_to_first
+
     at = (if direction is :forward { from + steps } else { from - steps }).floor_mod(all.size)
     if all[at].puzzle.is_open(smallest) { return at }
   }

@@ -60,7 +60,16 @@ pub fn Puzzle.of(loaves: Int, workers: Int) -> Puzzle? {
 }
 
 // Whether the player may have this puzzle, when the row of sizes ends at `smallest`.
-pub fn Puzzle.is_open(self, smallest: Piece) -> Bool { @smallest_needed <= smallest }
+pub fn Puzzle.is_open(self, smallest: Piece) -> Bool {
+  // Nobody is given a puzzle that their sizes can't win.
+  claim if result {
+    any pieces: List<Piece> {
+      wins(pieces, @portion, @greedy.size) and every piece in pieces { piece <= smallest }
+    }
+  }
+
+  @smallest_needed <= smallest
+}
 
 test "nine loaves for twenty workers is a puzzle" {
   puzzle = Puzzle.of(9, 20) else panic("it was refused")
