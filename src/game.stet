@@ -156,8 +156,9 @@ pub fn Game.record(self) -> Record {
 
 // Ends the row at `smallest`, and moves on if that closes the current puzzle.
 pub fn Game.set_smallest(edit self, smallest: Smallest) {
-  claim @smallest == smallest and @selected == 2
+  claim @smallest == smallest and @selected == 2 and @page == old @page
   claim @rounds == old @rounds and @saved_stars == old @saved_stars
+  claim @has_seen_finale == old @has_seen_finale
   claim if (old self).share().puzzle.is_open(smallest) { @record() == (old self).record() }
   claim never panics
 
