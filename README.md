@@ -28,6 +28,22 @@ Each digit chooses its size at once. A 2 joins the next digit only if that comes
 a half, so 2 and 3 choose 1/23, but 2, a longer pause and 3 choose 1/3. A 1 waits for its second digit
 as long as it takes.
 
+## Fewer sizes for younger children
+
+    tmp/main Amira --smallest 12
+
+`--smallest N` ends the row of sizes at 1/N, where N is a whole number from 10 to 24. It may come
+before or after the name, and leaving it out is the same as giving 24. The arrows, the digits and the
+pieces that hints suggest keep to the row, so with 12, typing 1 and 5 chooses 1/5. The greedy answer
+and the scoring stay the same.
+
+**A puzzle that the shorter row can't win is closed for that sitting.** N and P pass over it, and the
+map marks it with a ×. With 10 or 12, nine puzzles are open. The finale still takes all 24.
+
+The option isn't saved, and a scribe has one record with it or without. A smaller piece from an
+earlier sitting stays in its share until it's taken back. It can't be chosen, so Backspace takes it
+back as the latest piece, or when a hint has just named it.
+
 ## Where progress is kept
 Each change is saved as it's made. Amira's record is `scribe-amira.json`, with her name in small
 letters, in the first of these folders whose variable is set:
@@ -51,34 +67,40 @@ and so does Q.
   "too big by" is exactly what's too much.
 - No size is in a share twice, and no more bread is handed out than there is. Any other piece is
   accepted.
-- Every puzzle can be won with sizes from 1/2 to 1/24.
+- Every puzzle can be won with sizes from 1/2 to 1/24. Wherever the row ends, the puzzle that the
+  player is in can be won from scratch with the sizes in the row.
 - The greedy answer takes the biggest unit fraction that fits at each step, and leaves nothing over.
 
 **Hints**
-- Asking for a hint always gives one, and selects any piece that it names. A hint or a refusal is
-  kept only while it's true of the current share.
-- A piece that a hint suggests can be handed out, and is part of a win with all the pieces already
-  cut.
+- Asking for a hint always gives one, and selects any piece that it names, if that's in the row. A
+  hint or a refusal is kept only while it's true of the current share.
+- A piece that a hint suggests is in the row, can be handed out, and is part of a win with all the
+  pieces already cut.
 - A hint says to take a piece back only when no win keeps them all. It names the earliest piece after
   which no win was possible.
+- The wins that hints go by use only the sizes in the row and those already in the share.
 
 **The game**
-- Handing out adds the chosen size. Taking back removes the chosen size, or else the latest, and
-  reports the one that went. Starting over empties the share. Nothing else changes the pieces.
-- A digit that comes more than a second and a half after a 2 chooses just what it would alone.
+- Handing out adds the chosen size, which is always in the row. Taking back removes the piece that a
+  hint has just said to, or else the chosen size, or else the latest, and reports the one that went.
+  Starting over empties the share. Nothing else changes the pieces.
+- A digit that comes more than a second and a half after a 2 chooses just what it would alone. So does
+  one that would make a number beyond the row.
+- Shortening the row changes no pieces, hints or stars, and no action changes the row.
 - No action changes any puzzle but the current one, and none crashes or hangs the game's rules.
 - A puzzle's first win earns three stars, less one for each different hint, and at least one. Nothing
   else changes its stars, so taking back, starting over and hints all keep them.
 - The finale needs every puzzle solved.
 - The map's cursor starts on the current puzzle, moves one step at a time and stops at the edges.
-  Going to a puzzle chooses 1/2, going back keeps the size, and nothing there changes any pieces,
-  hints or stars.
+  Going to an open puzzle chooses 1/2, trying a closed one does nothing, going back keeps the size,
+  and nothing there changes any pieces, hints or stars.
 
 **Saving and quitting**
 - A record is accepted exactly when it keeps to the game's rules, and one that a game made always
-  does. The game then comes back with the same stars, pieces in order, paid hints, current puzzle and
-  finale, on the rules page with 1/2 chosen.
-- By the end of each action, any change to those has been saved, or the game is marked as not saved.
+  does, whatever its row. The game then comes back with the same stars, pieces in order, paid hints,
+  finale and current puzzle, unless that's now closed. It's on the rules page, with 1/2 chosen.
+- By the end of each action, any change that it made to those has been saved, or the game is marked
+  as not saved.
 - Before every write, the game takes the scribe's lock, reads the record that it would replace, and
   checks that no puzzle would lose a star. That rule is checked on every save.
 - In a window of any size, no number of Qs ends the game of a player who has stars that aren't saved,
@@ -100,6 +122,8 @@ would stop the build.
 ## What's only tested
 - What each key does, the rest of choosing a size, moving between puzzles, the ranks and the total of
   stars.
+- Reading `--smallest`, and that the screen shows that row. That a puzzle is closed only if the row
+  can't win it, and which open puzzle comes in its place.
 - That waiting never changes the chosen size, the pieces or the stars.
 - That the screen shows the current puzzle's task, share, greedy answer and sentences. Also the rest
   of the wording, including the size that a hint or "You took back" names, and that fractions are in
@@ -115,8 +139,9 @@ would stop the build.
 - That following the hints ends in a win.
 
 src/view.tests plays generated moves and a whole game beside a plain model, and compares the screen
-after every key, pause, resize and restart, with saving working or failing. src/sittings.tests runs
-the whole program on a simulated machine, with several scribes, kills and disk faults.
+after every key, pause, resize and restart, with any row, and with saving working or failing.
+src/sittings.tests runs the whole program on a simulated machine, with `--smallest`, several scribes,
+kills and disk faults.
 src/levels.tests checks every puzzle and its hints in ordinary fractions, and src/words.tests checks
 what a hint says must go back. test/run.stet plays the built program on a terminal, pauses, shrinks
 the window, makes saving fail, and kills it.
