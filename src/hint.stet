@@ -126,6 +126,5 @@ pub fn advise(share: Share, smallest: Piece) -> Hint {
     }
   }
 
-  prove share.pieces[..share.pieces.size] == share.pieces
   panic("a share with no pieces can always be won")
 }

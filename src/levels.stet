@@ -51,9 +51,9 @@ pub fn first_open(from: Int, direction: Direction, smallest: Smallest) -> Size {
   claim if 0 <= from < all.size and all[from].puzzle.is_open(smallest) { result == from }
   claim never panics
 
-  // The search never gets past the first level.
-  spec steps_to_first = (if direction is :forward { -from } else { from }).floor_mod(all.size)
+  // The first level is open with any row, so the search never gets past it.
   prove all[0].puzzle.is_open(smallest)
+  spec steps_to_first = (if direction is :forward { -from } else { from }).floor_mod(all.size)
   for steps in 0..all.size {
     invariant steps <= steps_to_first
 
