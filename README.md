@@ -72,18 +72,19 @@ and so does Q.
 - The greedy answer takes the biggest unit fraction that fits at each step, and leaves nothing over.
 
 **Hints**
-- Asking for a hint always gives one, and selects any piece that it names, if that's in the row. A
-  hint or a refusal is kept only while it's true of the current share.
+
+Here a win may use only the sizes in the row and those already in the share.
+- Asking for a hint always gives one. If it names a size in the row, that becomes the chosen size.
+- A hint or a refusal is kept only while it's true of the current share.
 - A piece that a hint suggests is in the row, can be handed out, and is part of a win with all the
   pieces already cut.
 - A hint says to take a piece back only when no win keeps them all. It names the earliest piece after
   which no win was possible.
-- The wins that hints go by use only the sizes in the row and those already in the share.
 
 **The game**
 - Handing out adds the chosen size, which is always in the row. Taking back removes the piece that a
-  hint has just said to, or else the chosen size, or else the latest, and reports the one that went.
-  Starting over empties the share. Nothing else changes the pieces.
+  hint has just said to take back, or else the chosen size, or else the latest, and reports the one
+  that went. Starting over empties the share. Nothing else changes the pieces.
 - A digit that comes more than a second and a half after a 2 chooses just what it would alone. So does
   one that would make a number beyond the row.
 - Shortening the row changes no pieces, hints or stars, and no action changes the row.
@@ -96,32 +97,38 @@ and so does Q.
   and nothing there changes any pieces, hints or stars.
 
 **Saving and quitting**
-- A record is accepted exactly when it keeps to the game's rules, and one that a game made always
-  does, whatever its row. The game then comes back with the same stars, pieces in order, paid hints,
-  finale and current puzzle, unless that's now closed. It's on the rules page, with 1/2 chosen.
-- By the end of each action, any change that it made to those has been saved, or the game is marked
+- The check on a record passes exactly when it keeps to the game's rules. The rule that its hints
+  account for its stars is only tested. A record that a game made always passes, whatever its row.
+- A game that's rebuilt from its record has the same stars, pieces in order and paid hints, and knows
+  whether the finale was seen. It starts on the rules page, with 1/2 chosen. It's in the same puzzle,
+  if that's still open.
+- By the end of each action, any change to what the record keeps has been saved, or the game is marked
   as not saved.
-- Before every write, the game takes the scribe's lock, reads the record that it would replace, and
-  checks that no puzzle would lose a star. That rule is checked on every save.
-- In a window of any size, no number of Qs ends the game of a player who has stars that aren't saved,
-  unless a Q saves them. Q asks instead, and it takes a Y while the question is open to quit. Any
-  action withdraws the question, leaves the page that it covered and does nothing else. Ctrl-C
-  doesn't ask.
+- A record is written only after the game has asked for the scribe's lock, loaded the old record, and
+  found that no puzzle in it would lose a star. That rule is checked on every save.
+- If stars have been won since the last save, Q either saves them or asks before quitting, however
+  often it's pressed and in a window of any size. Quitting then takes a Y while the question is open.
+  This doesn't cover Ctrl-C, which never asks. Nor does Q notice a record that was deleted or damaged
+  after the last save.
+- While that question is open, an action such as "hand out" only withdraws it, and returns to the page
+  where Q was pressed.
 
 ### Where the proofs stop
 They begin at an action, such as "take back", and end at the game's state and the sentences above.
-Telling which key was pressed and when, and putting the state on the screen, are only tested. So is
-what the disk does with a write or a lock.
+Telling which key was pressed and when, and putting the state on the screen, are only tested.
 
-They assume that memory doesn't run out, and that the stack has room for the hint's search, which
-goes one call deeper for each size. Outside the actions, they cover the calls that return, so drawing
-isn't proved never to crash. Its indexes and arithmetic are checked at run time. The puzzles are
-worked out when the program is built, so one that couldn't be won, or whose greedy answer overflowed,
-would stop the build.
+The saving rules rely on finding a scribe's file, locking it and reading it, both at the start and
+before each save. Those jobs are only tested, and so is what the disk does with a write. So it's tested,
+and not proved, that a scribe's stars are there at the next sitting.
+
+The proofs assume that memory doesn't run out, and that the stack has room for the hint's search, which
+goes one call deeper for each size. Drawing, saving and opening a record aren't proved never to crash
+or hang. Their indexes and arithmetic are checked at run time. The puzzles are worked out when the
+program is built, so one that couldn't be won, or whose greedy answer overflowed, would stop the build.
 
 ## What's only tested
 - What each key does, the rest of choosing a size, moving between puzzles, the ranks and the total of
-  stars.
+  stars. That the finale does come once it's earned.
 - Reading `--smallest`, and that the screen shows that row. That a puzzle is closed only if the row
   can't win it, and which open puzzle comes in its place.
 - That waiting never changes the chosen size, the pieces or the stars.
@@ -132,7 +139,6 @@ would stop the build.
   record. Also that the lock keeps out a second window, and that a killed game lets go of it.
 - That a save survives a kill or a power cut, that a damaged file is refused and left alone, and that
   another window's paid hints and pieces aren't saved over.
-- Reading a record's text, and that one is refused if its hints don't account for its stars.
 - That "Not saved" shows, and that saving is tried again. What the map shows, including what's begun.
 - That Y does quit, and that a small window takes no key but Q unless it's asking about quitting.
 - The pictures and the layout.
