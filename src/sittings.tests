@@ -1,5 +1,7 @@
 // These tests run the real main again and again, on a simulated machine that begins with no
 // records.
+import file_details
+import io
 import extra/tui
 import server/scenarios { HostProcess, becomes_true, read_file, start_command, write_file }
 import ./levels
@@ -11,6 +13,8 @@ fn on_new_machine(scene: fn()) {
 }
 
 const amiras_record = "/home/.local/state/loaves/scribe-amira.json"
+const guests_record = "/home/.local/state/loaves/scribe-guest.json"
+const games_folder = "/home/.local/state/loaves"
 
 fn screen_of(window: HostProcess) -> Text {
   var screen = tui.Pane.new(80, 24, 0)
@@ -264,5 +268,70 @@ test "the help describes --smallest" with scenarios {
     ended = scenarios.run_command("--help")
     expect ended.exit_code == 0
     expect ended.stdout.contains("--smallest N") and ended.stdout.contains("10 to 24")
+  })
+}
+
+fn saved_text() -> Text { read_file(guests_record) else panic("there's no record") }
+
+fn cut_record_short() { write_file(guests_record, saved_text()[..20]) }
+
+test "an earlier copy of a damaged record brings saving back, whatever its pieces" with scenarios {
+  on_new_machine(() => {
+    window = start("", stars: 0)
+    press(window, "3\r", "short by 7/60")
+    earlier = saved_text()
+    press(window, "\x7f4\r", "short by 1/5")
+    cut_record_short()
+    press(window, "5\r", "Not saved")
+
+    write_file(guests_record, earlier)
+    press(window, "n", "Puzzle 2 of")
+    expect not screen_of(window).contains("Not saved")
+    quit(window, "4\r7\r")
+    _ = start("", stars: 6)
+  })
+}
+
+// Leaves the game's folder as a link to a disk that isn't there.
+fn take_disk_away() {
+  scenarios.main_host().run_function(() => {
+    io.rename(games_folder, "/away")
+    file_details.make_symlink("/disk", games_folder)
+  })
+}
+
+fn bring_disk_back() {
+  scenarios.main_host().run_function(() => io.rename("/away", "/disk"))
+}
+
+test "an old piece on a disk that comes late doesn't stop a save" with scenarios {
+  on_new_machine(() => {
+    quit(start("", stars: 0), "3\r")
+    take_disk_away()
+    window = start("", stars: 0)
+    press(window, "4\r5\r", "★ 3")
+    expect screen_of(window).contains("Not saved")
+
+    bring_disk_back()
+    press(window, "n", "Puzzle 2 of")
+    expect not screen_of(window).contains("Not saved")
+    interrupt(window, "")
+    press(start("", stars: 3), "p", "1/4 + 1/5")
+  })
+}
+
+test "stars on a disk that comes late still stop a save" with scenarios {
+  on_new_machine(() => {
+    quit(start("", stars: 0), "n4\r7\r")
+    before = saved_text()
+    take_disk_away()
+    window = start("", stars: 0)
+    press(window, "4\r5\r", "★ 3")
+
+    bring_disk_back()
+    press(window, "n", "Puzzle 2 of")
+    expect screen_of(window).contains("Not saved")
+    press(window, "q", "Your 3 stars won't be kept")
+    expect read_file("/disk/scribe-guest.json") == before
   })
 }
