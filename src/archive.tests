@@ -1,6 +1,7 @@
 // Each `with Desk` below stands for another window.
 import file_details
 import system { FakeDisk, FakeEnv }
+import ./bread { Piece }
 import ./game { Action }
 
 with Env = FakeEnv { vars: Map.of_pairs([("HOME", "/home")]) },
@@ -120,6 +121,45 @@ test "a window never saves over stars, hints or pieces that it hasn't seen" {
   save_in_another_window(theirs)
   expect write("Amira", record_after([:next_level])) fails WouldLoseProgress {}
   expect on_disk() == theirs
+}
+
+// What's done in one puzzle. Neither of the first two can be won with pieces this small.
+data Visit { is_hinted: Bool, is_won: Bool, left_cut: Cut }
+type Cut = List<SmallPiece> where it.size <= 3
+type SmallPiece = Piece where it >= 8
+
+fn record_of(visits: [Visit; 2]) -> Record {
+  var actions = List<Action>()
+  for at, visit in visits {
+    if visit.is_hinted { actions.push(:hint) }
+    if visit.is_won {
+      actions += [:digit(4), :give, :digit([5, 7][at]), :give, :start_over]
+    }
+
+    for piece in visit.left_cut { actions += [:digit(piece / 10), :digit(piece % 10), :give] }
+    actions.push(:next_level)
+  }
+
+  record_after(actions)
+}
+
+fn Visit.stars(self) -> Int {
+  if not @is_won { 0 } else if @is_hinted { 2 } else { 3 }
+}
+
+test "a save replaces any record, unless that would lose a star or a paid hint" (
+  theirs: [Visit; 2],
+  mine: [Visit; 2],
+) {
+  set_time_limit(120s)
+  _ = open("Amira")
+  io.save(amiras_record, json.encode(record_of(theirs)))
+  would_lose = [0, 1].any(at => {
+    theirs[at].stars() > mine[at].stars() or theirs[at].is_hinted and not mine[at].is_hinted
+  })
+
+  expect (OnDisk {}.save("Amira", record_of(mine)) is :saved) != would_lose
+  expect on_disk() == record_of(if would_lose { theirs } else { mine })
 }
 
 test "a window whose lock was removed doesn't save while another has the new one" {
