@@ -23,6 +23,7 @@
     unless it said "Not saved".
 13. No saved star is ever lost, and playing as one scribe never changes another's record.
 14. Stars that I win with `--smallest` are still mine without it.
+15. A piece never keeps my stars from being saved, and no saved star or paid hint is ever saved over.
 
 ## Other rules
 - The player's sizes are 1/2 to 1/N, where N is 24 unless `--smallest` gives a whole number from 10 to
@@ -62,8 +63,9 @@
   open one, and the record keeps their old place until they change something.
 - After a save fails, Q and each change to what the record keeps try again. Choosing a size or moving
   the map's cursor isn't such a change.
-- A game that couldn't save may later find stars, paid hints or pieces in the record that it never
-  had, as from another window. They're never merged or saved over, and it goes on saying "Not saved".
+- A game may find stars or paid hints in the record that it doesn't have, as from another window.
+  They're never merged or saved over, and it goes on saying "Not saved". Otherwise its pieces replace
+  the record's, whichever window cut them.
 - If the game can't find or make its folder, it starts with no stars, and says "Not saved" from the
   start. If the folder is there but can't be looked into, that counts as a record that can't be read.
   So does a record that's a symbolic link, since it could lead to another scribe's.

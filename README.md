@@ -138,7 +138,7 @@ program is built, so one that couldn't be won, or whose greedy answer overflowed
 - Which names are allowed, which file is a scribe's, and so that one scribe never changes another's
   record. Also that the lock keeps out a second window, and that a killed game lets go of it.
 - That a save survives a kill or a power cut, that a damaged file is refused and left alone, and that
-  another window's paid hints and pieces aren't saved over.
+  another window's paid hints aren't saved over. That a piece never stops a save.
 - That "Not saved" shows, and that saving is tried again. What the map shows, including what's begun.
 - That Y does quit, and that a small window takes no key but Q unless it's asking about quitting.
 - The pictures and the layout.

@@ -12,14 +12,10 @@ pub type Refusal = already_playing | unreadable(io.Error) | damaged(file: Text)
 type NowhereToSave {}
 type WouldLoseProgress {}
 
-pub shared port Desk = DeskState { holds, hold, is_own, set_own }
+pub shared port Desk = DeskState { holds, hold }
 
 // What one window remembers between saves.
-pub type DeskState {
-  lock: (io.File, io.Stat)? = none,
-  // What this window may have left in the record. A save that fails can leave the old or the new.
-  own: List<Record> = [],
-}
+pub type DeskState { lock: (io.File, io.Stat)? = none }
 
 pub fn DeskState.new() -> DeskState { DeskState {} }
 
@@ -28,10 +24,6 @@ fn DeskState.holds(self, found: io.Stat) -> Bool {
 }
 
 fn DeskState.hold(edit self, take file: io.File, stat: io.Stat) { @lock = (file, stat) }
-
-fn DeskState.is_own(self, found: Record) -> Bool { @own.has(found) }
-
-fn DeskState.set_own(edit self, take records: List<Record>) { @own = records }
 
 fn folder() -> Path {
   settings.path("XDG_STATE_HOME/loaves")
@@ -59,7 +51,6 @@ pub fn open(name: Name) -> Game {
     game = load(name, path) catch io.Error(reason) { fail Refusal.unreadable(reason) }
   }
 
-  Desk.set_own([game.record()])
   game.note_save(has_worked: is_locked)
   game
 }
@@ -81,7 +72,7 @@ pub OnDisk is Records {
 }
 
 // A window that was without the lock for a while may find another window's progress in the record,
-// so this looks before it writes.
+// so this looks before it writes. Pieces cost nothing, so those are simply replaced.
 fn write(name: Name, now: Record) {
   // It writes only with the lock, to the file that it just read, and keeps every star that's there.
   claim before io.save(path, contents, _) {
@@ -101,8 +92,6 @@ fn write(name: Name, now: Record) {
   path = file_of(name, "json")
   was = load(name, path).record()
   if not now.keeps_stars_and_hints_of(was) { fail WouldLoseProgress {} }
-  if not Desk.is_own(was) and not now.keeps_pieces_of(was) { fail WouldLoseProgress {} }
-  Desk.set_own([was, now])
   io.save(path, json.encode(now))
 }
 

@@ -113,14 +113,23 @@ test "a record opens even if it can't be locked, and is saved once it can be" {
   with Desk = DeskState.new() { expect open("Amira") fails Refusal.already_playing }
 }
 
-test "a window never saves over stars, hints or pieces that it hasn't seen" {
+test "a window never saves over stars or hints that it hasn't seen" {
   Fs.denied = [amiras_lock]
   _ = open("Amira")
   Fs.denied = []
-  theirs = record_after(each(win + [:start_over], [:hint], cut_a_ninth))
+  theirs = record_after(each(win + [:start_over], [:hint]))
   save_in_another_window(theirs)
   expect write("Amira", record_after([:next_level])) fails WouldLoseProgress {}
   expect on_disk() == theirs
+}
+
+test "a window's pieces replace another window's" {
+  Fs.denied = [amiras_lock]
+  _ = open("Amira")
+  Fs.denied = []
+  save_in_another_window(record_after(cut_a_ninth))
+  write("Amira", record_after([:next_level]))
+  expect on_disk() == record_after([:next_level])
 }
 
 // What's done in one puzzle. Neither of the first two can be won with pieces this small.

@@ -13,8 +13,3 @@ pub fn Record.keeps_stars_and_hints_of(self, earlier: Record) -> Bool {
     @puzzles[at].stars >= was.stars and was.hints.all(advice => @puzzles[at].hints.has(advice))
   }
 }
-
-pub fn Record.keeps_pieces_of(self, earlier: Record) -> Bool {
-  @puzzles.size == earlier.puzzles.size
-    and every at, was in earlier.puzzles { was.pieces.all(piece => @puzzles[at].pieces.has(piece)) }
-}
