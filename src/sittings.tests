@@ -335,3 +335,40 @@ test "stars on a disk that comes late still stop a save" with scenarios {
     expect read_file("/disk/scribe-guest.json") == before
   })
 }
+
+fn delete_folder() {
+  scenarios.main_host().run_function(() => io.remove_tree(games_folder))
+}
+
+test "Q saves again if the record or its folder was deleted" with scenarios {
+  is_whole_folder = each(false, true)
+  on_new_machine(() => {
+    window = start("", stars: 0)
+    press(window, "4\r5\r", "★ 3")
+    if is_whole_folder { delete_folder() } else { scenarios.remove_file(guests_record) }
+    quit(window, "")
+    press(start("", stars: 3), "", "1/4 + 1/5")
+  })
+}
+
+test "a new scribe who only looks gets no record" with scenarios {
+  on_new_machine(() => {
+    quit(start("", stars: 0), "")
+    expect read_file(guests_record) is none
+  })
+}
+
+test "Q asks while the record is damaged, and saves once it's deleted" with scenarios {
+  on_new_machine(() => {
+    window = start("", stars: 0)
+    press(window, "4\r5\r", "★ 3")
+    cut_record_short()
+    damaged = saved_text()
+    press(window, "qq", "Your 3 stars won't be kept")
+    expect window.wait_for_exit(1s) is none and saved_text() == damaged
+
+    scenarios.remove_file(guests_record)
+    quit(window, "")
+    _ = start("", stars: 3)
+  })
+}
