@@ -372,3 +372,63 @@ test "Q asks while the record is damaged, and saves once it's deleted" with scen
     _ = start("", stars: 3)
   })
 }
+
+fn set_disk_full(is_full: Bool) {
+  scenarios.set_disk_fault(if is_full { :full } else { :ok }, optional: true)
+}
+
+// What may befall a record that has 6 stars, and how many of them it then has.
+table Mishap     | stars_left: Int | is_damage: Bool {
+  nothing        | 6               | false
+  deleted        | 0               | false
+  folder_deleted | 0               | false
+  earlier_copy   | 3               | false
+  cut_short      | 0               | true
+  breaks_a_rule  | 0               | true
+  made_a_folder  | 0               | true
+}
+
+fn befall(mishap: Mishap, earlier: Str) {
+  match mishap {
+    :nothing => {}
+    :deleted => scenarios.remove_file(guests_record)
+    :folder_deleted => delete_folder()
+    :earlier_copy => write_file(guests_record, earlier)
+    :cut_short => cut_record_short()
+    :breaks_a_rule => write_file(guests_record, saved_text().replace("[4,5]", "[4,4]"))
+    :made_a_folder => {
+      scenarios.remove_file(guests_record)
+      scenarios.main_host().run_function(() => io.make_folders(guests_record))
+    }
+  }
+}
+
+test "whatever befell the record, Q keeps my stars or asks about just those at risk"
+    with scenarios {
+  set_time_limit(120s)
+  (mishap, is_disk_full, won_since) = (each(Mishap.all), each(false, true), each(0, 3))
+  on_new_machine(() => {
+    window = start("", stars: 0)
+    press(window, "4\r5\r", "★ 3")
+    earlier = saved_text()
+    press(window, "n4\r7\r", "★ 6")
+    if won_since > 0 {
+      set_disk_full(true)
+      press(window, "n5\r8\r", "★ 9")
+      set_disk_full(false)
+    }
+
+    befall(mishap, earlier)
+    found = read_file(guests_record)
+    set_disk_full(is_disk_full)
+    stars = 6 + won_since
+    at_risk = if is_disk_full or mishap.is_damage { stars - mishap.stars_left } else { 0 }
+    if at_risk == 0 {
+      quit(window, "")
+      _ = start("", stars)
+    } else {
+      press(window, "qq", "Your {at_risk} stars won't be kept")
+      expect window.wait_for_exit(1s) is none and read_file(guests_record) == found
+    }
+  })
+}
