@@ -24,6 +24,7 @@
 13. No saved star is ever lost, and playing as one scribe never changes another's record.
 14. Stars that I win with `--smallest` are still mine without it.
 15. A piece never keeps my stars from being saved, and no saved star or paid hint is ever saved over.
+16. If my record has been deleted or damaged, Q either saves my stars or asks before quitting.
 
 ## Other rules
 - The player's sizes are 1/2 to 1/N, where N is 24 unless `--smallest` gives a whole number from 10 to
@@ -60,9 +61,16 @@
 - Ctrl-C quits without asking.
 - The game opens on the rules page, with the scribe's name and stars. That leads to the puzzle where
   they left off, with 1/2 chosen and no hint or refusal showing. If that's closed, it leads to the next
-  open one, and the record keeps their old place until they change something.
-- After a save fails, Q and each change to what the record keeps try again. Choosing a size or moving
-  the map's cursor isn't such a change.
+  open one, and the record keeps their old place until the game next saves.
+- After a save fails, each change to what the record keeps tries again. Choosing a size or moving the
+  map's cursor isn't such a change.
+- Each Q looks at the record. It tries to save if that's gone, isn't as the game left it, or lacks a
+  change. Otherwise it writes nothing. Nor does it if the game began with no record and is still blank.
+- If Q can't save, a star counts as saved only if it was in the last save and is still in the record.
+  So none does while the record is gone, damaged or unreadable, and the question says so.
+- If the folder itself can't be reached, the stars that aren't saved are those won since the last save,
+  and any that an earlier Q found to be lost. That's a folder that can't be looked into, or that has a
+  file or a link to nowhere in its way. One that's simply missing counts as deleted.
 - A game may find stars or paid hints in the record that it doesn't have, as from another window.
   They're never merged or saved over, and it goes on saying "Not saved". Otherwise its pieces replace
   the record's, whichever window cut them.
@@ -73,7 +81,7 @@
   stars than its hints allow, a hint twice or one that doesn't suit its puzzle, or a finale that
   wasn't earned.
 - A record that's damaged during a game is left untouched, so saving fails until it's mended or
-  removed. One that's removed during a game is written again at the next change.
+  removed. One that's removed during a game is written again at the next change or Q.
 - The map gives the scribe's name, rank and stars, and each puzzle's number, fraction and stars. An
   unsolved puzzle with pieces or a paid hint is marked as begun. A closed one has a ×, and while the
   cursor is on it, the line of keys says why. None of that needs color.

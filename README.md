@@ -57,7 +57,8 @@ it keeps them from playing in two windows at once, and can stay. If a record is 
 names it and won't start for that scribe until it's mended or deleted.
 
 If saving fails, play goes on, and the puzzle and the map say "Not saved". Each change tries again,
-and so does Q.
+and so does Q. Q also looks at the record, and saves again if it's gone or isn't as the game left it.
+A damaged one is left untouched, and Q asks before quitting.
 
 ## What's proved
 **The arithmetic**
@@ -106,10 +107,10 @@ Here a win may use only the sizes in the row and those already in the share.
   as not saved.
 - A record is written only after the game has asked for the scribe's lock, loaded the old record, and
   found that no puzzle in it would lose a star. That rule is checked on every save.
-- If stars have been won since the last save, Q either saves them or asks before quitting, however
-  often it's pressed and in a window of any size. Quitting then takes a Y while the question is open.
-  This doesn't cover Ctrl-C, which never asks. Nor does Q notice a record that was deleted or damaged
-  after the last save.
+- Q quits only if it has just saved the stars or seen them in the record, or if the folder is out of
+  reach and none was known to be unsaved. Otherwise it asks, however often it's pressed and in a window
+  of any size. Quitting then takes a Y while the question is open. This doesn't cover Ctrl-C, which
+  never asks.
 - While that question is open, an action such as "hand out" only withdraws it, and returns to the page
   where Q was pressed.
 

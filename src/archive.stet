@@ -48,10 +48,11 @@ pub fn open(name: Name) -> Game {
   // A record may turn up later, as when a disk is plugged in, so `write` looks again.
   var game = Game.new(name)
   if find_record(name) is some(path) {
-    game = load(name, path) catch io.Error(reason) { fail Refusal.unreadable(reason) }
+    found = load(name, path) catch io.Error(reason) { fail Refusal.unreadable(reason) }
+    game = found else game
   }
 
-  game.note_save(has_worked: is_locked)
+  if not is_locked { game.note_save(has_worked: false) }
   game
 }
 
@@ -66,9 +67,25 @@ pub OnDisk is Records {
   fn save(self, name: Name, saved: Record) -> Records.save {
     claim if result is :saved { write(name, saved) returned _ }
 
-    write(name, saved) catch _ { return :failed }
+    write(name, saved) catch e {
+      is_way_missing = e is io.Error(io.Error { reason: :missing, .. })
+      return if is_out_of_reach(name, is_way_missing) { :out_of_reach } else { :failed }
+    }
+
     :saved
   }
+
+  fn look(self, name: Name) -> Records.look {
+    found = load(name, file_of(name, "json")) catch _ { none }
+    if found is some(game) { :found(game.record()) } else { :not_found }
+  }
+}
+
+// A folder that was deleted looks just like one behind a link to a disk that's away. But only the
+// second makes a save fail because something on the way is missing.
+fn is_out_of_reach(name: Name, is_way_missing: Bool) -> Bool {
+  _ = io.stat_no_follow(file_of(name, "json")) catch _ { return true }
+  is_way_missing and find_record(name) is none
 }
 
 // A window that was without the lock for a while may find another window's progress in the record,
@@ -81,8 +98,10 @@ fn write(name: Name, now: Record) {
       and path == own
       and json.spells(contents, now)
       and last load(name, path) returned found
-      and every at, played in found.rounds {
-        at < now.puzzles.size and now.puzzles[at].stars >= played.stars
+      and if found is some(was) {
+        every at, played in was.rounds {
+          at < now.puzzles.size and now.puzzles[at].stars >= played.stars
+        }
       }
   }
 
@@ -90,8 +109,10 @@ fn write(name: Name, now: Record) {
 
   lock(name)
   path = file_of(name, "json")
-  was = load(name, path).record()
-  if not now.keeps_stars_and_hints_of(was) { fail WouldLoseProgress {} }
+  if load(name, path) is some(was) and not now.keeps_stars_and_hints_of(was.record()) {
+    fail WouldLoseProgress {}
+  }
+
   io.save(path, json.encode(now))
 }
 
@@ -107,8 +128,8 @@ fn lock(name: Name) {
   Desk.hold(file, stat)
 }
 
-fn load(name: Name, path: Path) -> Game {
-  found = io.stat_no_follow(path) else return Game.new(name)
+fn load(name: Name, path: Path) -> Game? {
+  found = try io.stat_no_follow(path)
 
   // A link could lead to another scribe's record, or out of the folder.
   if found.kind is :link { fail io.error(path, :link) }

@@ -196,3 +196,26 @@ test "wherever two saves fail, the next one works" {
   write("Amira", record_after(win))
   expect on_disk() == record_after(win)
 }
+
+test "a save says when the folder itself can't be reached" {
+  _ = open("Amira")
+  blocked: Path = if each(true, false) { "/home/.local/state/loaves" } else { "/home/.local" }
+  io.rename(blocked, "/away")
+  match each(0..3) {
+    0 => file_details.make_symlink("/disk", blocked)
+    1 => io.save(blocked, "")
+    else => {
+      io.rename("/away", blocked)
+      file_details.chmod(blocked, 0)
+    }
+  }
+
+  expect OnDisk {}.save("Amira", record_after(win)) is :out_of_reach
+}
+
+test "a folder that was deleted and can't be made again isn't just out of reach" {
+  _ = open("Amira")
+  io.remove_tree("/home/.local/state/loaves")
+  file_details.chmod("/home/.local/state", 0o555)
+  expect OnDisk {}.save("Amira", record_after(win)) is :failed
+}

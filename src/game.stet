@@ -65,7 +65,9 @@ pub type Game {
   pub readonly notice: Notice? = none,
   // This is false from when a save fails until one works.
   pub readonly is_saved: Bool = true,
-  // The stars that the record had when it was last read or saved.
+  // What this sitting last saved, or else the record that it began with, if there was one.
+  pub readonly last_saved: Record? = none,
+  // How many of the stars in that are still in the record, as far as the game knows.
   pub readonly saved_stars: Int = 0,
   // The last key, if it began a number.
   tens: Tens? = none,
@@ -136,7 +138,8 @@ pub fn Game.restore(take name: Name, saved: Record) -> Game? {
   }
 
   if has_seen_finale and not rounds.all(played => played.is_solved()) { return none }
-  Game { name, rounds, level, has_seen_finale, saved_stars: rounds.sum(played => played.stars) }
+  saved_stars = rounds.sum(played => played.stars)
+  Game { name, rounds, level, has_seen_finale, last_saved: saved, saved_stars }
 }
 
 // The game never refuses a record of its own, and every puzzle comes back as it was.
@@ -170,7 +173,27 @@ pub fn Game.set_smallest(edit self, smallest: Smallest) {
 
 pub fn Game.note_save(edit self, has_worked: Bool) {
   @is_saved = has_worked
-  if has_worked { @saved_stars = @stars() }
+  if has_worked { (@last_saved, @saved_stars) = (@record(), @stars()) }
+}
+
+// A star counts as saved only while it's in the record. `found` is none if that's gone or damaged.
+pub fn Game.note_record(edit self, found: Record?) {
+  @saved_stars = match (@last_saved, found) {
+    (some(left), some(now)) => left.stars_kept_in(now)
+    else => 0
+  }
+}
+
+// Whether the record is as the game left it, and the game has nothing to add. One that began with
+// no record has nothing to put right until it's played, even if a record has turned up since.
+pub fn Game.is_up_to_date(self, found: Record?) -> Bool {
+  left = @last_saved else return @record() == Game.new(@name).record()
+  found == left and (@is_saved or @record() == left)
+}
+
+// Whether some stars that had been saved are no longer in the record.
+pub fn Game.has_lost_stars(self) -> Bool {
+  @last_saved is some(left) and @saved_stars < left.puzzles.sum(played => played.stars)
 }
 
 pub fn Game.unsaved_stars(self) -> Int { @stars() - @saved_stars }

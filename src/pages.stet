@@ -57,7 +57,13 @@ pub fn leaving(game: Game) {
   page("LEAVING ALREADY?", "Press Y to quit, or Enter to keep playing.", () => {
     stars = game.unsaved_stars().with_noun("star", "stars")
     ui.label("Your {stars} won't be kept for next time.", align: :center)
-    ui.label("That's what you've won since the game was last able to save.", align: :center)
+    why = if game.has_lost_stars() {
+      "Your record is gone, damaged or changed, and the game couldn't save."
+    } else {
+      "That's what you've won since the game was last able to save."
+    }
+
+    ui.label(why, align: :center)
   })
 }
 

@@ -29,7 +29,9 @@ pub type Model {
   pub is_window_small: Bool = false,
   pub is_saving_failing: Bool = false,
   pub readonly is_saved: Bool = true,
-  record: Record = Record {},
+  record: Record? = none,
+  // Whether the record was deleted in this sitting, and hasn't been saved since.
+  is_record_gone: Bool = false,
   level: Int = 0,
   cursor_row: Int = 0,
   cursor_column: Int = 0,
@@ -57,9 +59,13 @@ pub fn Model.wait(edit self, pause: Duration) {
   if @typed == "2" and @since_last_key > 1500ms { @typed = "" }
 }
 
+pub fn Model.delete_record(edit self) {
+  if @record.take() is not none { @is_record_gone = true }
+}
+
 // The game ends, however that may be, and starts again.
 pub fn Model.restart(edit self, smallest: Int) {
-  Record { progress, level, has_seen_finale } = @record
+  Record { progress, level, has_seen_finale } = @on_record()
   (record, is_saving_failing) = (@record, @is_saving_failing)
   self = Model { page: :rules, progress, level, has_seen_finale, record, is_saving_failing }
   @smallest = smallest
@@ -81,12 +87,14 @@ fn Model.to_keep(self) -> Record {
   Record { progress: @progress, level: @level, has_seen_finale: @has_seen_finale }
 }
 
+fn Model.on_record(self) -> Record { @record else Record {} }
+
 fn Model.save(edit self) {
   @is_saved = not @is_saving_failing
-  if @is_saved { @record = @to_keep() }
+  if @is_saved { (@record, @is_record_gone) = (@to_keep(), false) }
 }
 
-fn Model.unsaved_stars(self) -> Int { @stars() - @record.progress.sum(played => played.stars) }
+fn Model.unsaved_stars(self) -> Int { @stars() - @on_record().progress.sum(played => played.stars) }
 
 // The arrows are '<', '>', '^' and 'v', and Escape is 'e'. Where several pieces lead to a win, a
 // hint may suggest any of them, so `suggested` is the one that the game chose. The model only goes
@@ -102,7 +110,7 @@ fn Model.answer(edit self, key: Char, suggested: Int) {
   earlier = replace(edit @typed, "")
   @since_last_key = 0s
   if key == 'q' {
-    if not @is_saved { @save() }
+    if @is_record_gone or not @is_saved and @to_keep() != @on_record() { @save() }
     @has_quit = @unsaved_stars() == 0
     if @page is not :question { @page_before_question = replace(edit @page, :question) }
     return

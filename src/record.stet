@@ -13,3 +13,10 @@ pub fn Record.keeps_stars_and_hints_of(self, earlier: Record) -> Bool {
     @puzzles[at].stars >= was.stars and was.hints.all(advice => @puzzles[at].hints.has(advice))
   }
 }
+
+// How many of these stars `later` has too, in the same puzzles.
+pub fn Record.stars_kept_in(self, later: Record) -> Int {
+  var kept = 0
+  for at, was in @puzzles { kept += min(was.stars, later.puzzles[at].stars) }
+  kept
+}

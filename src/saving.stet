@@ -4,7 +4,11 @@ import ./record { Record }
 import ./scribe { Name }
 
 pub port Records {
-  save(name: Name, saved: Record) keeps within forever -> saved | failed
+  // With `out_of_reach`, the folder itself can't be reached, so the record may well be safe there.
+  save(name: Name, saved: Record) keeps within forever -> saved | failed | out_of_reach
+
+  // Reads the record as it is now. A damaged one is `not_found`.
+  look(name: Name) readonly within forever -> found(Record) | not_found
 }
 
 pub fn act(edit game: Game, action: Action, now: Duration) {
@@ -38,20 +42,33 @@ pub fn act_on_map(edit game: Game, action: MapAction) {
   if game.record() != before { save(edit game) }
 }
 
-// Returns whether to quit now, after trying again if the last save failed.
+// Returns whether to quit now, after looking at the record and trying to put it right.
 pub fn ask_to_quit(edit game: Game) -> Bool {
   claim game.record() == (old game).record()
 
-  // No number of Qs loses the stars, since each saves them or leaves them as safe from the next.
-  claim if (old game).unsaved_stars() > 0 {
-    not result and game.unsaved_stars() > 0
-      or last Records.save(game.name, game.record()) returned :saved
+  // No number of Qs loses the stars, since each leaves them as safe from the next.
+  claim result == (game.unsaved_stars() == 0)
+
+  // Stars count as saved only if they've just been saved, or seen in the record. If there's no
+  // seeing it, Q learns nothing.
+  claim last Records.save(game.name, game.record()) returned :saved
+    or last Records.look(game.name) returned :found(now)
+      and game.saved_stars == (game.last_saved?.stars_kept_in(now) else 0)
+    or last Records.save returned :out_of_reach and game.saved_stars == old game.saved_stars
+    or game.saved_stars == 0
+
+  // Nobody is asked about stars that have just been saved.
+  claim if Records.save returned :saved { result }
+
+  found: Record? = if Records.look(game.name) is :found(saved) { saved } else { none }
+  if game.is_up_to_date(found) {
+    game.note_record(found)
+  } else {
+    outcome = Records.save(game.name, game.record())
+    if found is not none or outcome is not :out_of_reach { game.note_record(found) }
+    game.note_save(has_worked: outcome is :saved)
   }
 
-  // Nobody is asked about stars that are saved.
-  claim if (old game).unsaved_stars() == 0 or Records.save returned :saved { result }
-
-  if not game.is_saved { save(edit game) }
   game.ask_to_quit()
 }
 

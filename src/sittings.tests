@@ -432,3 +432,17 @@ test "whatever befell the record, Q keeps my stars or asks about just those at r
     }
   })
 }
+
+test "while the disk is away, Q asks about just the stars won since the last save" with scenarios {
+  has_won_since = each(false, true)
+  on_new_machine(() => {
+    window = start("", stars: 0)
+    press(window, "4\r5\r", "★ 3")
+    take_disk_away()
+    if has_won_since {
+      press(window, "nh\r7\rqq", "Your 2 stars won't be kept")
+    } else {
+      quit(window, "")
+    }
+  })
+}

@@ -36,6 +36,7 @@ pub fn show(edit game: Game) {
   claim never uses Game.act_on_map except [saving.act_on_map]
   claim never uses Game.ask_to_quit except [saving.ask_to_quit]
   claim never uses Game.note_save except [saving.act, saving.act_on_map, saving.ask_to_quit]
+  claim never uses Game.note_record except [saving.ask_to_quit]
 
   if game.is_leaving and is_yes_pressed() { ui.quit() }
   if is_quit_pressed() and saving.ask_to_quit(edit game) { ui.quit() }

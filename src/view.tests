@@ -15,6 +15,10 @@ FakeRecords is Records {
     @kept = saved
     :saved
   }
+
+  fn look(self, _name: scribe.Name) -> Records.look {
+    if @kept is some(saved) { :found(saved) } else { :not_found }
+  }
 }
 
 with Records = FakeRecords {}
@@ -287,6 +291,58 @@ test "Q tries to save again, even while its question shows" {
   Records.is_failing = false
   _ = player.press("q")
   expect player.session.has_quit() and Records.kept == player.game.record()
+}
+
+test "Q writes nothing when there's nothing to put right" {
+  var pair = Pair {}
+  pair.press(each("", "4\r5\r", "p"))
+  if each(true, false) { pair.restart(smallest: 12) }  // This moves on from puzzle 24.
+  saves = Records.save.calls.size
+  pair.press("q")
+  expect pair.model.has_quit and Records.save.calls.size == saves
+}
+
+test "Q leaves alone a record that came late, if nothing was played" {
+  theirs = game_after("3\r").record()
+  var player = Player.new()
+  player.game.note_save(has_worked: false)
+  Records.kept = theirs
+  _ = player.press("q")
+  expect player.session.has_quit() and Records.kept == theirs
+}
+
+test "Q stops asking once the record is put back, and needn't write it" {
+  var player = Player.new()
+  _ = player.press("4\r5\r")
+  whole = replace(edit Records.kept, none)
+  Records.is_failing = true
+  expect player.press("q").text().contains("Your 3 stars won't be kept")
+  Records.kept = whole
+  saves = Records.save.calls.size
+  _ = player.press("q")
+  expect player.session.has_quit() and Records.save.calls.size == saves
+}
+
+test "stars that Q found to be lost stay lost when the folder goes out of reach" {
+  var player = Player.new()
+  _ = player.press("4\r5\r")
+  Records.kept = none
+  Records.save.answer_next(:failed)
+  Records.save.answer_next(:out_of_reach)
+  expect player.press("qq").text().contains("Your 3 stars") and not player.session.has_quit()
+}
+
+test "the question says why the stars are at risk, in the smallest window" {
+  var pair = Pair {}
+  pair.press("4\r5\r")
+  pair.set_saving_fails(true)
+  pair.press("n4\r7\rq")
+  expect rows_of(pair.player.press(""))
+    .has("That's what you've won since the game was last able to save.")
+  pair.delete_record()
+  pair.press("q")
+  expect rows_of(pair.player.press(""))
+    .has("Your record is gone, damaged or changed, and the game couldn't save.")
 }
 
 test "Q asks first if there are stars to lose" {
@@ -642,6 +698,11 @@ fn Pair.set_saving_fails(edit self, is_failing: Bool) {
   @model.is_saving_failing = is_failing
 }
 
+fn Pair.delete_record(edit self) {
+  Records.kept = none
+  @model.delete_record()
+}
+
 // Drops the game, whether or not it has quit, and starts again from what was saved.
 fn Pair.restart(edit self, smallest: bread.Smallest = 24) {
   @player = Player.on_welcome_page((76, 20))
@@ -963,6 +1024,8 @@ type Move =
   | type_slowly(bread.Piece, tenths_of_a_second: u8)
   | in_small_window(u8, u8)
   | set_saving_fails(Bool)
+  | delete_record
+  | quit
   | restart
   | restart_with(bread.Smallest)
   | on_map(u8, u8, u8)
@@ -992,6 +1055,8 @@ test "whatever is played, the screen agrees with the plain model" (
       :on_map(first, second, third) => pair.press(
         "m{["<", ">", "^", "v"][first % 4]}{key_chosen_by(second)}{key_chosen_by(third)}"
       )
+      :delete_record => pair.delete_record()
+      :quit => pair.press("q")
       :restart => pair.restart()
       :restart_with(smallest) => pair.restart(smallest)
       :wait(tenths) => pair.wait(100ms * tenths)
