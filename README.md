@@ -106,11 +106,13 @@ Here a win may use only the sizes in the row and those already in the share.
 - By the end of each action, any change to what the record keeps has been saved, or the game is marked
   as not saved.
 - A record is written only after the game has asked for the scribe's lock, loaded the old record, and
-  found that no puzzle in it would lose a star. That rule is checked on every save.
+  found that no puzzle in it would lose a star or a paid hint. That rule is checked on every save.
 - Q quits only if it has just saved the stars or seen them in the record, or if the folder is out of
   reach and none was known to be unsaved. Otherwise it asks, however often it's pressed and in a window
   of any size. Quitting then takes a Y while the question is open. This doesn't cover Ctrl-C, which
   never asks.
+- If neither the record nor what the game would save has changed since the last save, Q quits and
+  writes nothing.
 - While that question is open, an action such as "hand out" only withdraws it, and returns to the page
   where Q was pressed.
 
@@ -118,9 +120,9 @@ Here a win may use only the sizes in the row and those already in the share.
 They begin at an action, such as "take back", and end at the game's state and the sentences above.
 Telling which key was pressed and when, and putting the state on the screen, are only tested.
 
-The saving rules rely on finding a scribe's file, locking it and reading it, both at the start and
-before each save. Those jobs are only tested, and so is what the disk does with a write. So it's tested,
-and not proved, that a scribe's stars are there at the next sitting.
+The saving rules rely on finding a scribe's file, locking it and reading it, at the start, before
+each save and at Q. Those jobs are only tested, and so is what the disk does with a write. So it's
+tested, and not proved, that a scribe's stars are there at the next sitting.
 
 The proofs assume that memory doesn't run out, and that the stack has room for the hint's search, which
 goes one call deeper for each size. Drawing, saving and opening a record aren't proved never to crash
@@ -138,8 +140,9 @@ program is built, so one that couldn't be won, or whose greedy answer overflowed
   their lowest terms.
 - Which names are allowed, which file is a scribe's, and so that one scribe never changes another's
   record. Also that the lock keeps out a second window, and that a killed game lets go of it.
-- That a save survives a kill or a power cut, that a damaged file is refused and left alone, and that
-  another window's paid hints aren't saved over. That a piece never stops a save.
+- That a save survives a kill or a power cut, that a damaged file is refused and left alone, and that a
+  piece never stops a save. Telling a folder that's out of reach from one that was deleted, and how
+  many stars the question names.
 - That "Not saved" shows, and that saving is tried again. What the map shows, including what's begun.
 - That Y does quit, and that a small window takes no key but Q unless it's asking about quitting.
 - The pictures and the layout.

@@ -91,7 +91,8 @@ fn is_out_of_reach(name: Name, is_way_missing: Bool) -> Bool {
 // A window that was without the lock for a while may find another window's progress in the record,
 // so this looks before it writes. Pieces cost nothing, so those are simply replaced.
 fn write(name: Name, now: Record) {
-  // It writes only with the lock, to the file that it just read, and keeps every star that's there.
+  // It writes only with the lock, to the file that it just read, and keeps every star and paid
+  // hint that's there.
   claim before io.save(path, contents, _) {
     lock(name) returned _
       and last file_of(name, _) returned own
@@ -100,7 +101,9 @@ fn write(name: Name, now: Record) {
       and last load(name, path) returned found
       and if found is some(was) {
         every at, played in was.rounds {
-          at < now.puzzles.size and now.puzzles[at].stars >= played.stars
+          at < now.puzzles.size
+            and now.puzzles[at].stars >= played.stars
+            and every advice in played.progress().hints { now.puzzles[at].hints.has(advice) }
         }
       }
   }

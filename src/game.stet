@@ -90,6 +90,12 @@ pub type Game {
 
   claim if @page is :map(cursor) { cursor < @rounds.size }
 
+  // The game has every star that it last saved.
+  claim if @last_saved is some(left) {
+    left.puzzles.size == @rounds.size
+      and every at, was in left.puzzles { was.stars <= @rounds[at].stars }
+  }
+
   // The finale has to be earned.
   claim if @page is :finale or @has_seen_finale { @rounds.all(played => played.stars > 0) }
 
@@ -178,9 +184,33 @@ pub fn Game.note_save(edit self, has_worked: Bool) {
 
 // A star counts as saved only while it's in the record. `found` is none if that's gone or damaged.
 pub fn Game.note_record(edit self, found: Record?) {
+  claim self == Game { ..old self, saved_stars: @saved_stars }
+  claim if found is none or @last_saved is none { @saved_stars == 0 }
+  claim if found is some(now) and @saved_stars == @stars() and @stars() > 0 {
+    now.has_stars_of(@record())
+  }
+
+  claim if found == @last_saved and found == @record() { @saved_stars == @stars() }
+
+  if @last_saved is some(left) {
+    proof totals_tell(left.puzzles, @rounds)
+  }
+
   @saved_stars = match (@last_saved, found) {
     (some(left), some(now)) => left.stars_kept_in(now)
     else => 0
+  }
+}
+
+// Since no puzzle has lost a star, the totals are equal only if none has gained one.
+proof fn totals_tell(saved: [round.Progress], rounds: [Round]) {
+  require saved.size == rounds.size, every at, was in saved { was.stars <= rounds[at].stars }
+  claim saved.sum(was => was.stars) <= rounds.sum(played => played.stars)
+  claim (saved.sum(was => was.stars) == rounds.sum(played => played.stars))
+    == every at, was in saved { was.stars == rounds[at].stars }
+
+  if saved.size > 0 {
+    totals_tell(saved[..saved.size - 1], rounds[..rounds.size - 1])
   }
 }
 

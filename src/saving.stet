@@ -49,16 +49,26 @@ pub fn ask_to_quit(edit game: Game) -> Bool {
   // No number of Qs loses the stars, since each leaves them as safe from the next.
   claim result == (game.unsaved_stars() == 0)
 
-  // Stars count as saved only if they've just been saved, or seen in the record. If there's no
-  // seeing it, Q learns nothing.
-  claim last Records.save(game.name, game.record()) returned :saved
-    or last Records.look(game.name) returned :found(now)
-      and game.saved_stars == (game.last_saved?.stars_kept_in(now) else 0)
-    or last Records.save returned :out_of_reach and game.saved_stars == old game.saved_stars
-    or game.saved_stars == 0
+  // I leave only with every star in my record, unless there's no reaching it to find out.
+  claim if result and game.stars() > 0 {
+    last Records.save(game.name, game.record()) returned :saved
+      or last Records.look(game.name) returned :found(now) and now.has_stars_of(game.record())
+      or last Records.save returned :out_of_reach and (old game).unsaved_stars() == 0
+  }
 
-  // Nobody is asked about stars that have just been saved.
+  // Only a save, or the sight of the record, makes a star count as saved.
+  claim game.saved_stars == old game.saved_stars
+    or game.saved_stars == 0
+    or last Records.save(game.name, game.record()) returned :saved
+    or last Records.look(game.name) returned :found(_)
+
+  // Nobody is asked about stars that are saved, and a record that's in order isn't written.
   claim if Records.save returned :saved { result }
+  claim if last Records.look returned :found(now)
+      and now == old game.last_saved
+      and now == game.record() {
+    result and Records.save never called
+  }
 
   found: Record? = if Records.look(game.name) is :found(saved) { saved } else { none }
   if game.is_up_to_date(found) {
