@@ -446,3 +446,32 @@ test "while the disk is away, Q asks about just the stars won since the last sav
     }
   })
 }
+
+fn with_stray_variables(home: Str, scene: fn()) {
+  app_data = each(`C:\Users\A\AppData\Local`, "/mnt/c")
+  settings = ["HOME={home}", "XDG_STATE_HOME=state", "LOCALAPPDATA={app_data}"]
+  scenarios.run(program.main, autostart: false, settings: settings.map(one => one[..]), scene)
+}
+
+fn all_files() -> List<Text> {
+  scenarios.main_host().edit_disk((edit disk) => disk.files.keys().sorted())
+}
+
+test "on Linux, LOCALAPPDATA and a relative XDG_STATE_HOME are passed over" with scenarios {
+  with_stray_variables(home: "/home", () => {
+    quit(start("", stars: 0), "4\r5\r")
+    expect all_files() == [guests_record, "{games_folder}/scribe-guest.lock"]
+    _ = start("", stars: 3)
+  })
+}
+
+test "with no full path to go by, nothing is made, and the rules say Not saved" with scenarios {
+  with_stray_variables(home: "rel", () => {
+    window = start_command("", has_terminal: true)
+    press(window, "", "Not saved")
+    press(window, "\r4\r5\r", "★ 3")
+    expect screen_of(window).contains("Not saved")
+    window.type_text("qy")
+    expect window.wait_for_exit(1s) == 0 and all_files().is_empty()
+  })
+}
