@@ -1,11 +1,13 @@
 // Each `with Desk` below stands for another window.
 import file_details
 import system { FakeDisk, FakeEnv }
+import unix { FakeProcess, OperatingSystem }
 import ./bread { Piece }
 import ./game { Action }
 
 with Env = FakeEnv { vars: Map.of_pairs([("HOME", "/home")]) },
   Fs, Disk, FileInfo, FileControl = FakeDisk.new(),
+  Process = FakeProcess.new(),
   Desk = DeskState.new()
 
 const amiras_record = "/home/.local/state/loaves/scribe-amira.json"
@@ -42,6 +44,53 @@ test "XDG_STATE_HOME says where the folder goes" {
   save_in_another_window(record_after(win))
   expect Fs.files.keys().sorted()
     == ["/state/loaves/scribe-amira.json", "/state/loaves/scribe-amira.lock"]
+}
+
+data RunningOn { kind: OperatingSystem }
+
+RunningOn is Process {
+  fn system(self) -> OperatingSystem { @kind }
+
+  forward pid, user, group, identity, groups, is_alive, resource_limit, priority, host_name
+  forward program_name, program_path, uname, cpu_count, cpus, resource_usage, read_clock
+}
+
+test "the record is under the first variable that suits the system and holds a full path" {
+  set_time_limit(120s)
+  kind = each(OperatingSystem.all)
+  (full, partial): (List<Text>, List<Text>) = if kind is :windows {
+    (["C:/", `d:\`, `\\server\share\`, "//server/share/"], ["", "./", "C:", `\`, "/"])
+  } else {
+    (["/"], ["", "./", "../", "~/", `C:\`])
+  }
+
+  (root, stray) = (each(full), each(partial))
+  Env.vars = Map()
+  var places = List<Text>()
+  for (variable, below) in [
+    ("XDG_STATE_HOME", ""),
+    ("LOCALAPPDATA", ""),
+    ("HOME", "/.local/state"),
+  ] {
+    is_full = each(true, false)
+    Env.vars[variable] = "{if is_full { root } else { stray }}{variable}"
+    if is_full and (variable != "LOCALAPPDATA" or kind is :windows) {
+      places.push("{variable}{below}/loaves/scribe-amira.json")
+    }
+  }
+
+  with Process = RunningOn { kind } { _ = OnDisk {}.save("Amira", record_after(win)) }
+  if places.first() is some(place) {
+    expect Fs.files.size == 2 and Fs.files.any((path, _) => path.ends_with(place))
+  } else {
+    expect Fs.changes_tried == 0
+  }
+}
+
+test "an empty variable counts as unset" {
+  Env.vars["XDG_STATE_HOME"] = ""
+  save_in_another_window(record_after(win))
+  expect on_disk() == record_after(win)
 }
 
 test "a scribe plays in one window at a time" {

@@ -308,8 +308,9 @@ test "an old piece on a disk that comes late doesn't stop a save" with scenarios
   on_new_machine(() => {
     quit(start("", stars: 0), "3\r")
     take_disk_away()
-    window = start("", stars: 0)
-    press(window, "4\r5\r", "★ 3")
+    window = start_command("", has_terminal: true)
+    press(window, "", "Not saved")
+    press(window, "\r4\r5\r", "★ 3")
     expect screen_of(window).contains("Not saved")
 
     bring_disk_back()

@@ -734,8 +734,9 @@ fn expect_agreement(frame: Frame, model: Model) {
   wanted = model.rows()
   expect rows_of(frame).filter(row => row != "" and wanted.has(row))
     == wanted.filter(row => row != "")
-  if model.is_window_small or model.page is not :puzzle | :map { return }
+  if model.is_window_small or model.page is not :puzzle | :map | :rules { return }
   expect frame.text().contains("Not saved") != model.is_saved
+  if model.page is :rules { return }
   if model.page is :map {
     expect tablets_in(frame) == model.tablets()
     return
