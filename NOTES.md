@@ -25,6 +25,7 @@
 14. Stars that I win with `--smallest` are still mine without it.
 15. A piece never keeps my stars from being saved, and no saved star or paid hint is ever saved over.
 16. If my record has been deleted or damaged, Q either saves my stars or asks before quitting.
+17. The folder that I start the game from never changes which record is mine.
 
 ## Other rules
 - The player's sizes are 1/2 to 1/N, where N is 24 unless `--smallest` gives a whole number from 10 to

@@ -46,19 +46,30 @@ back as the latest piece, or when a hint has just named it.
 
 ## Where progress is kept
 Each change is saved as it's made. Amira's record is `scribe-amira.json`, with her name in small
-letters, in the first of these folders whose variable is set:
+letters, in the first of these folders whose variable holds a full path:
 
 1. `$XDG_STATE_HOME/loaves`
-2. `%LOCALAPPDATA%\loaves`, on Windows
+2. `%LOCALAPPDATA%\loaves`, on Windows only
 3. `$HOME/.local/state/loaves`
+
+A full path begins with `/`, or on Windows with a drive's root such as `C:\`, or with `\\server`. Any
+other value counts as unset. With none of the three, nothing is saved.
+
+**To move a misplaced record,** quit the scribe's game, and move their `scribe-NAME.json` into the
+folder above, making that if need be. If they have a record there already, keep just one, since two
+can't be merged. The game never moves one itself. An earlier version may have left it in:
+
+- `$LOCALAPPDATA/loaves`, on Linux or a Mac.
+- The folder that the game was started from, under a variable's value that wasn't a full path, as in
+  `state/loaves`, `rel/.local/state/loaves` or `C:\Users\A\AppData\Local/loaves`.
 
 **To start a scribe afresh,** quit their game and delete their record. The empty `.lock` file beside
 it keeps them from playing in two windows at once, and can stay. If a record is damaged, the game
 names it and won't start for that scribe until it's mended or deleted.
 
-If saving fails, play goes on, and the puzzle and the map say "Not saved". Each change tries again,
-and so does Q. Q also looks at the record, and saves again if it's gone or isn't as the game left it.
-A damaged one is left untouched, and Q asks before quitting.
+If saving fails, play goes on, and the puzzle, the map and the rules say "Not saved". Each change
+tries again, and so does Q. Q also looks at the record, and saves again if it's gone or isn't as the
+game left it. A damaged one is left untouched, and Q asks before quitting.
 
 ## What's proved
 **The arithmetic**
@@ -138,8 +149,9 @@ program is built, so one that couldn't be won, or whose greedy answer overflowed
 - That the screen shows the current puzzle's task, share, greedy answer and sentences. Also the rest
   of the wording, including the size that a hint or "You took back" names, and that fractions are in
   their lowest terms.
-- Which names are allowed, which file is a scribe's, and so that one scribe never changes another's
-  record. Also that the lock keeps out a second window, and that a killed game lets go of it.
+- Which names are allowed, which folder and file are a scribe's, and so that one scribe never changes
+  another's record. Windows' rules for the folder are tested only on a simulated system. Also that the
+  lock keeps out a second window, and that a killed game lets go of it.
 - That a save survives a kill or a power cut, that a damaged file is refused and left alone, and that a
   piece never stops a save. Telling a folder that's out of reach from one that was deleted, and how
   many stars the question names.

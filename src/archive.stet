@@ -2,6 +2,7 @@
 import io
 import json
 import settings
+import unix { OperatingSystem }
 import ./game { Game }
 import ./record { Record }
 import ./saving { Records }
@@ -26,10 +27,25 @@ fn DeskState.holds(self, found: io.Stat) -> Bool {
 fn DeskState.hold(edit self, take file: io.File, stat: io.Stat) { @lock = (file, stat) }
 
 fn folder() -> Path {
-  settings.path("XDG_STATE_HOME/loaves")
-    else settings.path("LOCALAPPDATA/loaves")
-    else settings.path("HOME/.local/state/loaves")
-    else fail NowhereToSave {}
+  system = Process.system()
+  chosen = if is_full_path(Env.get("XDG_STATE_HOME") else "", system) {
+    settings.path("XDG_STATE_HOME/loaves")
+  } else if system is :windows and is_full_path(Env.get("LOCALAPPDATA") else "", system) {
+    settings.path("LOCALAPPDATA/loaves")
+  } else if is_full_path(Env.get("HOME") else "", system) {
+    settings.path("HOME/.local/state/loaves")
+  } else {
+    none
+  }
+
+  chosen else fail NowhereToSave {}
+}
+
+// Whether it names the same place from any folder. On Windows, that takes a drive's root or a
+// server.
+fn is_full_path(path: Str, system: OperatingSystem) -> Bool {
+  if system is not :windows { return path.starts_with("/") }
+  path.bytes is ['A'..='Z' | 'a'..='z', ':', '/' | '\\', ..] | ['/' | '\\', '/' | '\\', ..]
 }
 
 // The prefix keeps a scribe called Con or Aux from naming one of Windows' devices.

@@ -27,22 +27,27 @@ const key_guide = [
 
 pub fn welcome(game: Game) {
   greeting = "Welcome, {game.name}! You have {game.stars().with_noun("star", "stars")}."
-  page("LOAVES FOR THE WORKERS", "{greeting} Press Enter to play.", () => {
-    ui.column(() => for line in story { ui.label(line) })
-    ui.column(
-      () => for (keys, purpose) in key_guide {
-        ui.row(gap: 2, () => {
-          ui.label(
-            keys,
-            style: Style { color: colors.crust, bold: true },
-            align: :right,
-            width: :fixed(22),
-          )
-          ui.label(purpose)
-        })
-      }
-    )
-  })
+  page(
+    "LOAVES FOR THE WORKERS",
+    "{greeting} Press Enter to play.",
+    says_not_saved: not game.is_saved,
+    () => {
+      ui.column(() => for line in story { ui.label(line) })
+      ui.column(
+        () => for (keys, purpose) in key_guide {
+          ui.row(gap: 2, () => {
+            ui.label(
+              keys,
+              style: Style { color: colors.crust, bold: true },
+              align: :right,
+              width: :fixed(22),
+            )
+            ui.label(purpose)
+          })
+        }
+      )
+    },
+  )
 }
 
 pub fn finale(game: Game) {
@@ -67,11 +72,19 @@ pub fn leaving(game: Game) {
   })
 }
 
-fn page(title: Str, prompt: Str, body: fn()) {
+pub fn not_saved() {
+  ui.label("Not saved ", style: Style { color: colors.warning, bold: true }, align: :right)
+}
+
+fn page(title: Str, prompt: Str, says_not_saved: Bool = false, body: fn()) {
   ui.row(height: :fill, () => {
     ui.spacer()
     ui.column(width: :fixed(70), gap: 1, () => {
-      ui.canvas((edit frame) => draw_pyramid(edit frame))
+      ui.column(height: :fill, () => {
+        if says_not_saved { not_saved() }
+        ui.canvas((edit frame) => draw_pyramid(edit frame))
+      })
+
       ui.label(title, style: Style { color: colors.crust, bold: true }, align: :center)
       body()
       ui.label(prompt, style: Style { color: colors.good, bold: true }, align: :center)

@@ -154,9 +154,7 @@ fn header(game: Game, title: Str) {
     frame.put(frame.columns - right.char_count(), 0, right, style)
   })
 
-  if not game.is_saved {
-    ui.label("Not saved ", style: Style { color: colors.warning, bold: true }, align: :right)
-  }
+  if not game.is_saved { pages.not_saved() }
 }
 
 fn workers(share: Share) {

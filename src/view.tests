@@ -620,7 +620,10 @@ test "the key line and the rules mention the map, in the smallest window" {
 
 test "the game opens on the rules, which fit the smallest window" {
   var player = Player.on_welcome_page((least_columns, least_rows))
+  is_saved = each(true, false)
+  player.game.note_save(has_worked: is_saved)
   rules = player.press("").text()
+  expect rules.contains("Not saved") != is_saved and rules.contains("Press Enter to play.")
   expect rules.contains("No size may be used twice") and not rules.contains("…")
   expect player.press("\r").text().contains("is owed 9/20") and player.game.notice is none
 }

@@ -16,8 +16,8 @@ fn wait_for(terminal: net.Conn, edit screen: tui.Pane, text: Str) {
   }
 }
 
-// The records go in the script's own folder.
-fn start() -> exec.Child {
+// The records go in the script's own folder, whichever one the game starts from.
+fn start(from: Path = ".") -> exec.Child {
   program = settings.program("PROGRAM") else panic("PROGRAM isn't set")
   options = exec.Start {
     input: :terminal,
@@ -26,7 +26,8 @@ fn start() -> exec.Child {
     rows: 24,
     columns: 80,
     input_permit: exec.any_input(),
-    settings: [exec.EnvVar { name: "XDG_STATE_HOME", value: "." }],
+    folder: from,
+    settings: [exec.any_env("XDG_STATE_HOME", io.real_path("."))],
   }
 
   // To pass arguments, write "{program} ARG" in place of `program`.
@@ -98,7 +99,8 @@ fn come_back_after_a_kill() {
   if not exec.wait_for_end(second) is :exited(1) { panic("it wasn't refused with status 1") }
 
   _ = exec.stop(first, :kill, 1s)
-  third = start()
+  io.make_folders("elsewhere")
+  third = start(from: "elsewhere")
   again = Exec.stream(third, :input) else panic("it has no terminal")
   screen = tui.Pane.new(80, 24, 0)
   wait_for(again, edit screen, "You have 3 stars")
