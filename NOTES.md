@@ -1,11 +1,7 @@
 # Notes
 
 ## Open questions
-- Below 24, `--smallest` leaves some puzzles with no win: 15 of them at 10 or 12, and 1 at 23. What
-  should become of those? SPEC.md and rule 4 forbid offering them, so they're closed for that sitting.
-  The alternative is to lengthen the row in just those puzzles.
-- Should a child who solves every open puzzle get the finale? They don't: it and the top rank still
-  take all 24, so N goes round the open puzzles again.
+None.
 
 ## Rules that must always hold
 1. I win only when every worker has exactly their share, in fewer pieces than the greedy method.
@@ -36,7 +32,8 @@
 - A piece from an earlier sitting stays in its share, even if it's smaller than 1/N, and can be part
   of a win. It can be taken back, but can't be chosen or handed out again.
 - Delete and Ctrl-H do what Backspace does. Some terminals send Ctrl-H for that key.
-- A piece that's too big for what's left is refused, and the screen says by how much.
+- A piece that's too big for what's left is refused, and the screen says by how much. If the share is
+  short by less than 1/N, it also says that the sizes stop at 1/N. An exact share isn't short.
 - A share may have any number of pieces. One that's exact but no shorter than greedy's earns nothing.
 - Any share that beats the greedy method wins, whether or not it's the shortest.
 - When a piece must go back, the hint names the earliest one after which no win was possible, even
@@ -51,6 +48,10 @@
   are closed: N and P pass over them, and the map won't go to them. They keep their pieces, hints and
   stars, and those stars still count.
 - The rank rises at 3, 8, 16 and 24 puzzles solved. Once all are solved, the next N shows the finale.
+  Both take all 24, whatever the row.
+- When every open puzzle is solved and some closed one isn't, a winning share doesn't say "Press N to
+  go on". It says that every puzzle for these sizes is solved, and that smaller pieces open more. N and
+  P still go round.
 - Q quits at once unless some stars aren't saved. Then it asks, on any page and in a window of any
   size, with a question that names Y, Enter and how many stars aren't saved.
 - While that question shows, Y in either case quits. Enter, N or any other key that plays the game

@@ -26,7 +26,9 @@ Guest.
 
 Each digit chooses its size at once. A 2 joins the next digit only if that comes within a second and
 a half, so 2 and 3 choose 1/23, but 2, a longer pause and 3 choose 1/3. A 1 waits for its second digit
-as long as it takes.
+as long as it takes. A pause is timed as the game reads the keys, so digits that are typed while it's
+frozen can still join. And a key that it doesn't take in doesn't part them, such as the keypad's 5
+without Num Lock, or one that's pressed while the window is too small.
 
 ## Fewer sizes for younger children
 
