@@ -40,7 +40,8 @@ pieces that hints suggest keep to the row, so with 12, typing 1 and 5 chooses 1/
 and the scoring stay the same.
 
 **A puzzle that the shorter row can't win is closed for that sitting.** N and P pass over it, and the
-map marks it with a ×. With 10 or 12, nine puzzles are open. The finale still takes all 24.
+map marks it with a ×. With 10 or 12, nine puzzles are open. Once they're all solved, a win says so, and
+that smaller pieces open more. The finale and the top rank still take all 24.
 
 The option isn't saved, and a scribe has one record with it or without. A smaller piece from an
 earlier sitting stays in its share until it's taken back. It can't be chosen, so Backspace takes it
@@ -146,7 +147,8 @@ program is built, so one that couldn't be won, or whose greedy answer overflowed
 - What each key does, the rest of choosing a size, moving between puzzles, the ranks and the total of
   stars. That the finale does come once it's earned.
 - Reading `--smallest`, and that the screen shows that row. That a puzzle is closed only if the row
-  can't win it, and which open puzzle comes in its place.
+  can't win it, and which open puzzle comes in its place. When a win says that every puzzle for these
+  sizes is solved.
 - That waiting never changes the chosen size, the pieces or the stars.
 - That the screen shows the current puzzle's task, share, greedy answer and sentences. Also the rest
   of the wording, including the size that a hint or "You took back" names, and that fractions are in

@@ -238,6 +238,12 @@ pub fn Game.stars(self) -> Int { @rounds.sum(played => played.stars) }
 
 pub fn Game.solved_count(self) -> Int { @rounds.count(played => played.is_solved()) }
 
+// Whether there are puzzles left to solve, but all of them are closed.
+pub fn Game.needs_smaller_pieces(self) -> Bool {
+  @solved_count() < @rounds.size
+    and @rounds.all(played => played.is_solved() or not played.share.puzzle.is_open(@smallest))
+}
+
 // `now` is when the key was pressed, as the time since the program started.
 pub fn Game.act(edit self, action: Action, now: Duration) {
   spec is_playing = (old @page) is :puzzle and not old @is_leaving

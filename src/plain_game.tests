@@ -272,8 +272,24 @@ pub fn Model.rows(self) -> List<Text> {
       "Press Y to quit, or Enter to keep playing.",
     ]
     :map => ["Abcdefghijkl's map · {@solved()} of 24 solved {@rank()} · ★ {@stars()}"]
-    :puzzle => [@header(), @share_row(), @standing(), @notice, @ticks(), @sizes()]
+    :puzzle => [@header(), @share_row()] + @sentences() + [@ticks(), @sizes()]
   }
+}
+
+// All the rows between the greedy method's bar and the sizes.
+pub fn Model.sentences(self) -> List<Text> {
+  var rows: List<Text> = [@standing()]
+  if @is_won() and @has_finished_these_sizes() {
+    rows.push("Every puzzle for these sizes is solved. Smaller pieces open more.")
+  }
+
+  rows.push(@notice)
+  rows
+}
+
+fn Model.has_finished_these_sizes(self) -> Bool {
+  unsolved = List.filled_by(24, at => at).filter(at => @progress[at].stars == 0)
+  not unsolved.any(at => @is_open(at)) and unsolved.any(at => not @is_open(at))
 }
 
 // What's written on the map's tablets, in four rows for each place.
@@ -329,7 +345,8 @@ fn Model.standing(self) -> Text {
   }
 
   if @is_won() {
-    "You beat the greedy method: {count} pieces instead of {to_beat}! Press N to go on."
+    next = if @has_finished_these_sizes() { "" } else { " Press N to go on." }
+    "You beat the greedy method: {count} pieces instead of {to_beat}!{next}"
   } else {
     "A fair share, but it took {count} pieces. You need fewer than {to_beat}."
   }

@@ -103,9 +103,7 @@ fn board(game: Game, rows: Int) {
 
     ui.column(() => comparison(game, bar_height: if rows >= 36 { 3 } else { 1 }))
     ui.column(() => {
-      is_won = share.standing() is :won
-      style = Style { color: if is_won { colors.good } else { :usual }, bold: true }
-      ui.label(words.standing(share), style: style)
+      standing_lines(game)
       notice_line(game.notice)
       ui.canvas(
         height: :fixed(picker.height),
@@ -190,6 +188,14 @@ fn sum_line(title: Str, denominators: [Int]) {
     ui.label(bread.sum_text(denominators), style: Style { bold: true }, width: :fill)
     ui.label(words.piece_count(denominators.size))
   })
+}
+
+fn standing_lines(game: Game) {
+  is_won = game.share().standing() is :won
+  can_go_on = not game.needs_smaller_pieces()
+  style = Style { color: if is_won { colors.good } else { :usual }, bold: true }
+  ui.label(words.standing(game.share(), can_go_on), style: style)
+  if is_won and not can_go_on { ui.label(words.all_open_solved, style: style) }
 }
 
 fn notice_line(latest: Notice?) {

@@ -746,7 +746,8 @@ fn expect_agreement(frame: Frame, model: Model) {
   }
 
   // These rows are counted from the bottom, above the line of keys.
-  expect rows_of(frame)[frame.rows - 4] == wanted[3]
+  sentences = model.sentences()
+  expect rows_of(frame)[..frame.rows - 3].last_items(sentences.size) == sentences
   highlighted = frame.runs()[frame.rows - 2].filter(run => run.style.reverse)
   expect highlighted.map(run => run.text).join("").trim() == "{model.selected}"
 }
@@ -904,6 +905,58 @@ test "solving every open puzzle doesn't earn the finale" {
 
   game = pair.player.game
   expect game.page is :puzzle and game.level == 0 and game.stars() == 27
+}
+
+const all_solved = "Every puzzle for these sizes is solved. Smaller pieces open more."
+
+fn Pair.shows(edit self, text: Str) -> Bool { @player.press("").text().contains(text) }
+
+test "with twelfths, the ninth win says that every puzzle for these sizes is solved" {
+  var pair = Pair {}
+  pair.restart(smallest: 12)
+  for _ in 0..8 {
+    pair.win()
+    expect pair.shows("Press N to go on") and not pair.shows(all_solved)
+    pair.press("n")
+  }
+
+  for (typed, title) in [("2\r7\r10\r", "Puzzle 10 of"), ("n", "Puzzle 1 of")] {
+    pair.press(typed)
+    expect pair.shows(title) and pair.shows("You beat the greedy method")
+    expect pair.shows(all_solved) and not pair.shows("Press N to go on")
+  }
+
+  pair.restart()
+  expect pair.shows("Puzzle 1 of") and pair.shows("Press N to go on") and not pair.shows(all_solved)
+}
+
+fn Pair.win_every_open_puzzle(edit self) {
+  while not @player.game.round().is_solved() {
+    @win()
+    @press("p")
+  }
+}
+
+test "any shorter row says when it's finished, beside any notice, but only of a winning share" {
+  set_time_limit(120s)
+  var pair = Pair {}
+  pair.restart(smallest: each(10..=23))
+  pair.set_saving_fails(true)  // The warning takes a row.
+  pair.win_every_open_puzzle()
+  for typed in ["p", "h", "\r"] {
+    pair.press(typed)
+    expect pair.shows(all_solved)
+  }
+
+  pair.press("u")
+  expect not pair.shows(all_solved)
+}
+
+test "smaller pieces aren't promised to open more once all 24 are solved" {
+  var pair = Pair {}
+  pair.win_every_open_puzzle()
+  pair.restart(smallest: 12)
+  expect pair.shows("Press N to go on") and not pair.shows(all_solved)
 }
 
 test "the right arrow stops at the end of any row" {

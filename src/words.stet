@@ -39,7 +39,7 @@ spec fn states(text: [u8], before: [u8], amount: Int, after: [u8]) -> Bool {
     and spells(text[before.size..text.size - after.size], amount)
 }
 
-pub fn standing(share: Share) -> Text {
+pub fn standing(share: Share, can_go_on: Bool) -> Text {
   spec missing = share.puzzle.portion - weight(share.pieces)
   claim if missing > 0 {
     states(result, "Each worker is owed ", missing, " of a loaf.")
@@ -54,9 +54,13 @@ pub fn standing(share: Share) -> Text {
     :short(gap) if count == 0 => "Each worker is owed {fraction_text(gap)} of a loaf."
     :short(gap) => "Each worker is still short by {fraction_text(gap)} of a loaf."
     :too_many_pieces => "A fair share, but it took {count} pieces. You need fewer than {to_beat}."
-    :won => "You beat the greedy method: {count} pieces instead of {to_beat}! Press N to go on."
+    :won if can_go_on =>
+      "You beat the greedy method: {count} pieces instead of {to_beat}! Press N to go on."
+    :won => "You beat the greedy method: {count} pieces instead of {to_beat}!"
   }
 }
+
+pub const all_open_solved = "Every puzzle for these sizes is solved. Smaller pieces open more."
 
 pub fn notice(about: Notice) -> Text {
   claim if about is :refused(piece, :too_big(excess)) {
