@@ -149,6 +149,7 @@ program is built, so one that couldn't be won, or whose greedy answer overflowed
 - Reading `--smallest`, and that the screen shows that row. That a puzzle is closed only if the row
   can't win it, and which open puzzle comes in its place. When a win says that every puzzle for these
   sizes is solved.
+- When a refusal says where the sizes stop.
 - That waiting never changes the chosen size, the pieces or the stars.
 - That the screen shows the current puzzle's task, share, greedy answer and sentences. Also the rest
   of the wording, including the size that a hint or "You took back" names, and that fractions are in

@@ -284,6 +284,11 @@ pub fn Model.sentences(self) -> List<Text> {
   }
 
   rows.push(@notice)
+  (top, bottom) = @left_after(@pieces())
+  if @notice.contains("too big") and top > 0 and top * @smallest < bottom {
+    rows.push("The sizes stop at 1/{@smallest}.")
+  }
+
   rows
 }
 

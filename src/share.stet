@@ -64,6 +64,14 @@ pub fn Share.take_back(edit self, piece: Piece) {
   @gap += specks(piece)
 }
 
+pub fn Share.is_short_by_less_than(self, smallest: Piece) -> Bool {
+  // That's just when bread is left over, but every size in the row is too big for it.
+  spec missing = @puzzle.portion - weight(@pieces)
+  claim result == (missing > 0 and missing * smallest < bread.loaf)
+
+  0 < @gap < specks(smallest)
+}
+
 pub spec fn Share.wins_with(self, pieces: [Piece]) -> Bool {
   wins(pieces, @puzzle.portion, @puzzle.greedy.size)
 }

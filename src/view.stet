@@ -5,7 +5,7 @@ import ./bars
 import ./bread
 import ./colors
 import ./crowd
-import ./game { Game, Notice }
+import ./game { Game }
 import ./keys
 import ./levels
 import ./loaves
@@ -104,7 +104,7 @@ fn board(game: Game, rows: Int) {
     ui.column(() => comparison(game, bar_height: if rows >= 36 { 3 } else { 1 }))
     ui.column(() => {
       standing_lines(game)
-      notice_line(game.notice)
+      notice_lines(game)
       ui.canvas(
         height: :fixed(picker.height),
         (edit frame) => picker.draw(edit frame, share, game.selected, game.smallest),
@@ -198,14 +198,19 @@ fn standing_lines(game: Game) {
   if is_won and not can_go_on { ui.label(words.all_open_solved, style: style) }
 }
 
-fn notice_line(latest: Notice?) {
-  notice = latest else return ui.label("")
+fn notice_lines(game: Game) {
+  notice = game.notice else return ui.label("")
   color = match notice {
     :refused(_, _) | :nothing_to_take_back => colors.warning
     :hinted(_) | :took_back(_) => colors.advice
   }
 
   ui.label(words.notice(notice), style: Style { color })
+
+  // A long fraction would leave no room for this in the same row.
+  if notice is :refused(_, :too_big(_)) and game.share().is_short_by_less_than(game.smallest) {
+    ui.label(words.row_end(game.smallest), style: Style { color })
+  }
 }
 
 fn key_line(uses_of_keys: [(Str, Str)]) {

@@ -959,6 +959,43 @@ test "smaller pieces aren't promised to open more once all 24 are solved" {
   expect pair.shows("Press N to go on") and not pair.shows(all_solved)
 }
 
+test "typing the greedy method's crumb says where the sizes stop" {
+  (smallest, refusal) = each((24, "1/18 is too big by 1/20."), (12, "1/8 is too big by 43/360."))
+  var pair = Pair {}
+  pair.restart(smallest)
+  pair.press("3\r9\r180\r")
+  expect pair.player.game.share().pieces == [3, 9] and pair.shows("short by 1/180 of")
+  expect pair.shows(refusal) and pair.shows("The sizes stop at 1/{smallest}.")
+}
+
+test "other refusals don't say where the sizes stop" {
+  (typed, refusal) = each(
+    ("2\r", "Not enough bread! 1/2 is too big by 1/20."),
+    ("3\r9\r\r", "already used 1/9"),
+    ("5\r6\r11\r", "too big by 1/132."),   // It's short by just the smallest piece.
+    ("5\r6\r12\r9\r", "too big by 1/9."),  // It isn't short at all.
+    ("4\r5\r9\r", "too big by 1/9."),
+  )
+  var pair = Pair {}
+  pair.restart(smallest: each(12, 24))
+  pair.press(typed)
+  expect pair.shows(refusal) and not pair.shows("sizes stop")
+}
+
+// Counts the loaves, whether or not they've been cut.
+fn loaves_in(frame: Frame) -> Int {
+  frame.text().words().filter(word => ["▇", "▆", "▅"].any(crown => word.starts_with(crown))).size
+}
+
+test "a long refusal, the row's end and the most loaves all fit at any height" {
+  Records.is_failing = true  // The warning takes a row.
+  var player = Player.new((76, each(20..=40)))
+  _ = player.press("p{List.filled_by(23, at => "{24 - at}\r").join("")}")
+  frame = player.press("9\r")
+  expect rows_of(frame).has("The sizes stop at 1/24.") and loaves_in(frame) == 34
+  expect rows_of(frame).any(row => row.starts_with("Not enough bread!") and row.ends_with("."))
+}
+
 test "the right arrow stops at the end of any row" {
   var pair = Pair {}
   smallest = each(10..=24)

@@ -1,5 +1,5 @@
 // What the game says to the player.
-import ./bread { fraction_text, spells, weight }
+import ./bread { Smallest, fraction_text, spells, weight }
 import ./game { Notice }
 import ./levels { Level }
 import ./round { Round, Stars, most_stars }
@@ -80,3 +80,5 @@ pub fn notice(about: Notice) -> Text {
     :nothing_to_take_back => "There's nothing to take back."
   }
 }
+
+pub fn row_end(smallest: Smallest) -> Text { "The sizes stop at 1/{smallest}." }
