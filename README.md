@@ -121,10 +121,10 @@ Here a win may use only the sizes in the row and those already in the share.
   as not saved.
 - A record is written only after the game has asked for the scribe's lock, loaded the old record, and
   found that no puzzle in it would lose a star or a paid hint. That rule is checked on every save.
-- Q quits only if it has just saved the stars or seen them in the record, or if the folder is out of
-  reach and none was known to be unsaved. Otherwise it asks, however often it's pressed and in a window
-  of any size. Quitting then takes a Y while the question is open. This doesn't cover Ctrl-C, which
-  never asks.
+- If there are any stars, Q quits only once it has saved them or seen them all in the record, or if the
+  folder is out of reach and none was known to be unsaved. Otherwise it asks, however often it's
+  pressed and in a window of any size. Quitting then takes a Y while the question is open. This doesn't
+  cover Ctrl-C, which never asks.
 - If neither the record nor what the game would save has changed since the last save, Q quits and
   writes nothing.
 - While that question is open, an action such as "hand out" only withdraws it, and returns to the page
