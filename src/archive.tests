@@ -4,6 +4,7 @@ import system { FakeDisk, FakeEnv }
 import unix { FakeProcess, OperatingSystem }
 import ./bread { Piece }
 import ./game { Action }
+import ./helpers { played }
 
 with Env = FakeEnv { vars: Map.of_pairs([("HOME", "/home")]) },
   Fs, Disk, FileInfo, FileControl = FakeDisk.new(),
@@ -16,12 +17,7 @@ const amiras_lock = "/home/.local/state/loaves/scribe-amira.lock"
 const cut_a_ninth: List<Action> = [:digit(9), :give]
 const win: List<Action> = [:digit(4), :give, :digit(5), :give]
 
-fn record_after(actions: [Action]) -> Record {
-  var game = Game.new("Amira")
-  game.act(:give, 0s)  // This leaves the rules page.
-  for action in actions { game.act(action, 0s) }
-  game.record()
-}
+fn record_after(actions: [Action]) -> Record { played(actions).record() }
 
 fn save_in_another_window(saved: Record) {
   with Desk = DeskState.new() {
@@ -31,6 +27,39 @@ fn save_in_another_window(saved: Record) {
 }
 
 fn on_disk() -> Record { json.decode_saved<Record>(io.read(amiras_record)) }
+
+data RunningOn { kind: OperatingSystem }
+
+RunningOn is Process {
+  fn system(self) -> OperatingSystem { @kind }
+
+  forward pid, user, group, identity, groups, is_alive, resource_limit, priority, host_name
+  forward program_name, program_path, uname, cpu_count, cpus, resource_usage, read_clock
+}
+
+// What's done in one puzzle. Neither of the first two can be won with pieces this small.
+data Visit { is_hinted: Bool, is_won: Bool, left_cut: Cut }
+type Cut = List<SmallPiece> where it.size <= 3
+type SmallPiece = Piece where it >= 8
+
+fn record_of(visits: [Visit; 2]) -> Record {
+  var actions = List<Action>()
+  for at, visit in visits {
+    if visit.is_hinted { actions.push(:hint) }
+    if visit.is_won {
+      actions += [:digit(4), :give, :digit([5, 7][at]), :give, :start_over]
+    }
+
+    for piece in visit.left_cut { actions += [:digit(piece / 10), :digit(piece % 10), :give] }
+    actions.push(:next_level)
+  }
+
+  record_after(actions)
+}
+
+fn Visit.stars(self) -> Int {
+  if not @is_won { 0 } else if @is_hinted { 2 } else { 3 }
+}
 
 test "a record comes back in any case of its name, and under no other name" {
   save_in_another_window(record_after(win))
@@ -44,15 +73,6 @@ test "XDG_STATE_HOME says where the folder goes" {
   save_in_another_window(record_after(win))
   expect Fs.files.keys().sorted()
     == ["/state/loaves/scribe-amira.json", "/state/loaves/scribe-amira.lock"]
-}
-
-data RunningOn { kind: OperatingSystem }
-
-RunningOn is Process {
-  fn system(self) -> OperatingSystem { @kind }
-
-  forward pid, user, group, identity, groups, is_alive, resource_limit, priority, host_name
-  forward program_name, program_path, uname, cpu_count, cpus, resource_usage, read_clock
 }
 
 test "the record is under the first variable that suits the system and holds a full path" {
@@ -179,30 +199,6 @@ test "a window's pieces replace another window's" {
   save_in_another_window(record_after(cut_a_ninth))
   write("Amira", record_after([:next_level]))
   expect on_disk() == record_after([:next_level])
-}
-
-// What's done in one puzzle. Neither of the first two can be won with pieces this small.
-data Visit { is_hinted: Bool, is_won: Bool, left_cut: Cut }
-type Cut = List<SmallPiece> where it.size <= 3
-type SmallPiece = Piece where it >= 8
-
-fn record_of(visits: [Visit; 2]) -> Record {
-  var actions = List<Action>()
-  for at, visit in visits {
-    if visit.is_hinted { actions.push(:hint) }
-    if visit.is_won {
-      actions += [:digit(4), :give, :digit([5, 7][at]), :give, :start_over]
-    }
-
-    for piece in visit.left_cut { actions += [:digit(piece / 10), :digit(piece % 10), :give] }
-    actions.push(:next_level)
-  }
-
-  record_after(actions)
-}
-
-fn Visit.stars(self) -> Int {
-  if not @is_won { 0 } else if @is_hinted { 2 } else { 3 }
 }
 
 test "a save replaces any record, unless that would lose a star or a paid hint" (

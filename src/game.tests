@@ -1,11 +1,6 @@
+import ./helpers { played }
 import ./hint { Hint }
 import ./round { Progress }
-
-fn played(actions: [Action]) -> Game {
-  var game = Game.new("Amira")
-  for action in actions { game.act(action, 0s) }
-  game
-}
 
 // A record in which only puzzle 1, which is 9/20, has been touched.
 fn record_of(stars: round.Stars, pieces: [Piece], hints: [Hint]) -> Record {

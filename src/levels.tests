@@ -1,5 +1,6 @@
 // Every level is checked against the plain model of the arithmetic.
 import ./bread
+import ./helpers { share_after_trying }
 import ./hint
 import ./plain_math
 import ./share { Share }
@@ -44,11 +45,7 @@ test "every level can be won, and its hints agree with the model after any two p
   // These are the whole row, and the shortest that can win.
   smallest = each<bread.Piece>(24, puzzle.smallest_needed)
   for cut in plain_math.choices(2) {
-    var share = Share.new(puzzle)
-    for piece in cut {
-      share.give(piece) catch _ {}
-    }
-
+    share = share_after_trying(puzzle, cut)
     reachable = wins
       .filter(win => share.pieces.all(piece => win.has(piece)))
       .filter(win => win.all(size => size <= smallest or share.pieces.has(size)))
@@ -66,11 +63,7 @@ test "following the hints wins from any pieces, with any row that can win" (
   row_end: bread.Piece,
 ) {
   puzzle = all[choice % all.size].puzzle
-  var share = Share.new(puzzle)
-  for piece in cut {
-    share.give(piece) catch _ {}
-  }
-
+  var share = share_after_trying(puzzle, cut)
   follow_hints(edit share, each<bread.Piece>(24, max(row_end, puzzle.smallest_needed)))
 
   sizes = share.pieces.map(piece => Int(piece))

@@ -12,6 +12,12 @@ fn on_new_machine(scene: fn()) {
   scenarios.run(program.main, autostart: false, settings: ["HOME=/home"], scene)
 }
 
+fn with_stray_variables(home: Str, scene: fn()) {
+  app_data = each(`C:\Users\A\AppData\Local`, "/mnt/c")
+  settings = ["HOME={home}", "XDG_STATE_HOME=state", "LOCALAPPDATA={app_data}"]
+  scenarios.run(program.main, autostart: false, settings: settings.map(one => one[..]), scene)
+}
+
 const amiras_record = "/home/.local/state/loaves/scribe-amira.json"
 const guests_record = "/home/.local/state/loaves/scribe-guest.json"
 const games_folder = "/home/.local/state/loaves"
@@ -29,18 +35,11 @@ fn press(window: HostProcess, keys: Str, expected: Str) {
   expect screen_of(window).contains(expected)
 }
 
-// Checks the stars on the rules page, and leaves it.
-fn start(name: Str, stars: Int) -> HostProcess {
-  window = start_command(name, has_terminal: true)
-  press(window, "", "Welcome, {if name == "" { "Guest" } else { name }}! You have {stars} star")
-  press(window, "\r", "Your share:")
-  window
-}
-
-// The same, for a whole command line.
-fn start_with(arguments: Str, stars: Int) -> HostProcess {
+// Checks the name and the stars on the rules page, and leaves it.
+fn start(arguments: Str, stars: Int) -> HostProcess {
+  name = arguments.words().first_where(word => word[0].is_letter()) else "Guest"
   window = start_command(arguments, has_terminal: true)
-  press(window, "", "You have {stars} star")
+  press(window, "", "Welcome, {name}! You have {stars} star")
   press(window, "\r", "Your share:")
   window
 }
@@ -68,6 +67,60 @@ fn start_refused(name: Str) -> Text {
   said = ended.stdout + ended.stderr
   expect ended.exit_code == 1 and said.lines().size == 1
   said
+}
+
+fn all_files() -> List<Text> {
+  scenarios.main_host().edit_disk((edit disk) => disk.files.keys().sorted())
+}
+
+fn saved_text() -> Text { read_file(guests_record) else panic("there's no record") }
+
+fn cut_record_short() { write_file(guests_record, saved_text()[..20]) }
+
+fn delete_folder() {
+  scenarios.main_host().run_function(() => io.remove_tree(games_folder))
+}
+
+// Leaves the game's folder as a link to a disk that isn't there.
+fn take_disk_away() {
+  scenarios.main_host().run_function(() => {
+    io.rename(games_folder, "/away")
+    file_details.make_symlink("/disk", games_folder)
+  })
+}
+
+fn bring_disk_back() {
+  scenarios.main_host().run_function(() => io.rename("/away", "/disk"))
+}
+
+fn set_disk_full(is_full: Bool) {
+  scenarios.set_disk_fault(if is_full { :full } else { :ok }, optional: true)
+}
+
+// What may befall a record that has 6 stars, and how many of them it then has.
+table Mishap     | stars_left: Int | is_damage: Bool {
+  nothing        | 6               | false
+  deleted        | 0               | false
+  folder_deleted | 0               | false
+  earlier_copy   | 3               | false
+  cut_short      | 0               | true
+  breaks_a_rule  | 0               | true
+  made_a_folder  | 0               | true
+}
+
+fn befall(mishap: Mishap, earlier: Str) {
+  match mishap {
+    :nothing => {}
+    :deleted => scenarios.remove_file(guests_record)
+    :folder_deleted => delete_folder()
+    :earlier_copy => write_file(guests_record, earlier)
+    :cut_short => cut_record_short()
+    :breaks_a_rule => write_file(guests_record, saved_text().replace("[4,5]", "[4,4]"))
+    :made_a_folder => {
+      scenarios.remove_file(guests_record)
+      scenarios.main_host().run_function(() => io.make_folders(guests_record))
+    }
+  }
 }
 
 test "a scribe comes back to where they left off, and Guest starts afresh" with scenarios {
@@ -195,7 +248,7 @@ test "whatever fails, what was shown as saved comes back" with scenarios {
 
 test "with --smallest 12, the row and the right arrow end at a twelfth" with scenarios {
   on_new_machine(() => {
-    window = start_with("--smallest 12", stars: 0)
+    window = start("--smallest 12", stars: 0)
     expect has_row(window, "2 3 4 5 6 7 8 9 10 11 12")
     press(window, "{"\x1b[C".repeat(20)}\r", "short by 11/30 of")
     expect has_row(window, "Your share: 1/12 1 piece")
@@ -206,7 +259,7 @@ test "with --smallest 12, the row and the right arrow end at a twelfth" with sce
 
 test "with --smallest 12, 15 and 24 are a fifth and a quarter, which still win" with scenarios {
   on_new_machine(() => {
-    window = start_with("--smallest 12", stars: 0)
+    window = start("--smallest 12", stars: 0)
     expect has_row(window, "Greedy method: 1/3 + 1/9 + 1/180 3 pieces")
     press(window, "15\r", "short by 1/4 of")
     expect has_row(window, "Your share: 1/5 1 piece")
@@ -217,7 +270,7 @@ test "with --smallest 12, 15 and 24 are a fifth and a quarter, which still win" 
 
 test "a scribe has one record with --smallest or without, and it isn't saved" with scenarios {
   on_new_machine(() => {
-    first = start_with("Amira --smallest 10", stars: 0)
+    first = start("Amira --smallest 10", stars: 0)
     press(first, "4\r5\rnh", "Hint: hand out 1/4.")
     press(first, "\r7\r", "Solved ★★☆")
     quit(first, "")
@@ -227,13 +280,13 @@ test "a scribe has one record with --smallest or without, and it isn't saved" wi
     expect has_row(second, "2 3 4 5 6 7 8 9 10 11 12 13 14 15 16 17 18 19 20 21 22 23 24")
     quit(second, "")
 
-    expect has_row(start_with("--smallest 10 amira", stars: 5), "2 3 4 5 6 7 8 9 10")
+    expect has_row(start("--smallest 10 amira", stars: 5), "2 3 4 5 6 7 8 9 10")
   })
 }
 
 test "--smallest 24 is the same as leaving it out" with scenarios {
   on_new_machine(() => {
-    (given, left_out) = (start_with("--smallest 24", stars: 0), start("Ben", stars: 0))
+    (given, left_out) = (start("--smallest 24", stars: 0), start("Ben", stars: 0))
     press(given, "24\r", "short by 49/120 of")
     press(left_out, "24\r", "short by 49/120 of")
     expect has_row(given, "Your share: 1/24 1 piece") and screen_of(given) == screen_of(left_out)
@@ -243,7 +296,7 @@ test "--smallest 24 is the same as leaving it out" with scenarios {
 test "a sitting that can't open a puzzle still saves, and keeps what's in that one" with scenarios {
   on_new_machine(() => {
     quit(start("Amira", stars: 0), "ph\r17\r")
-    shorter = start_with("Amira --smallest 12", stars: 0)
+    shorter = start("Amira --smallest 12", stars: 0)
     press(shorter, "4\r5\r", "Puzzle 1 of 24 · Solved ★★★")
     shorter.signal(:kill)
 
@@ -271,10 +324,6 @@ test "the help describes --smallest" with scenarios {
   })
 }
 
-fn saved_text() -> Text { read_file(guests_record) else panic("there's no record") }
-
-fn cut_record_short() { write_file(guests_record, saved_text()[..20]) }
-
 test "an earlier copy of a damaged record brings saving back, whatever its pieces" with scenarios {
   on_new_machine(() => {
     window = start("", stars: 0)
@@ -290,18 +339,6 @@ test "an earlier copy of a damaged record brings saving back, whatever its piece
     quit(window, "4\r7\r")
     _ = start("", stars: 6)
   })
-}
-
-// Leaves the game's folder as a link to a disk that isn't there.
-fn take_disk_away() {
-  scenarios.main_host().run_function(() => {
-    io.rename(games_folder, "/away")
-    file_details.make_symlink("/disk", games_folder)
-  })
-}
-
-fn bring_disk_back() {
-  scenarios.main_host().run_function(() => io.rename("/away", "/disk"))
 }
 
 test "an old piece on a disk that comes late doesn't stop a save" with scenarios {
@@ -337,10 +374,6 @@ test "stars on a disk that comes late still stop a save" with scenarios {
   })
 }
 
-fn delete_folder() {
-  scenarios.main_host().run_function(() => io.remove_tree(games_folder))
-}
-
 test "Q saves again if the record or its folder was deleted" with scenarios {
   is_whole_folder = each(false, true)
   on_new_machine(() => {
@@ -372,36 +405,6 @@ test "Q asks while the record is damaged, and saves once it's deleted" with scen
     quit(window, "")
     _ = start("", stars: 3)
   })
-}
-
-fn set_disk_full(is_full: Bool) {
-  scenarios.set_disk_fault(if is_full { :full } else { :ok }, optional: true)
-}
-
-// What may befall a record that has 6 stars, and how many of them it then has.
-table Mishap     | stars_left: Int | is_damage: Bool {
-  nothing        | 6               | false
-  deleted        | 0               | false
-  folder_deleted | 0               | false
-  earlier_copy   | 3               | false
-  cut_short      | 0               | true
-  breaks_a_rule  | 0               | true
-  made_a_folder  | 0               | true
-}
-
-fn befall(mishap: Mishap, earlier: Str) {
-  match mishap {
-    :nothing => {}
-    :deleted => scenarios.remove_file(guests_record)
-    :folder_deleted => delete_folder()
-    :earlier_copy => write_file(guests_record, earlier)
-    :cut_short => cut_record_short()
-    :breaks_a_rule => write_file(guests_record, saved_text().replace("[4,5]", "[4,4]"))
-    :made_a_folder => {
-      scenarios.remove_file(guests_record)
-      scenarios.main_host().run_function(() => io.make_folders(guests_record))
-    }
-  }
 }
 
 test "whatever befell the record, Q keeps my stars or asks about just those at risk"
@@ -446,16 +449,6 @@ test "while the disk is away, Q asks about just the stars won since the last sav
       quit(window, "")
     }
   })
-}
-
-fn with_stray_variables(home: Str, scene: fn()) {
-  app_data = each(`C:\Users\A\AppData\Local`, "/mnt/c")
-  settings = ["HOME={home}", "XDG_STATE_HOME=state", "LOCALAPPDATA={app_data}"]
-  scenarios.run(program.main, autostart: false, settings: settings.map(one => one[..]), scene)
-}
-
-fn all_files() -> List<Text> {
-  scenarios.main_host().edit_disk((edit disk) => disk.files.keys().sorted())
 }
 
 test "on Linux, LOCALAPPDATA and a relative XDG_STATE_HOME are passed over" with scenarios {

@@ -1,4 +1,5 @@
 // What a hint says is checked against every win that the plain model can find.
+import ./helpers { share_after_trying }
 import ./hint
 import ./levels
 import ./plain_math
@@ -11,11 +12,7 @@ test "whatever a hint says must go back, there's no winning without that" {
   sizes = Set.of(wins.flat_map(win => win) + [23]).keys()
   for first in sizes {
     for second in sizes {
-      var share = Share.new(puzzle)
-      for size in [first, second] {
-        share.give(size) catch _ {}
-      }
-
+      share = share_after_trying(puzzle, [first, second])
       said = notice(:hinted(hint.advise(share, 24)))
       can_all_stay = wins.any(win => share.pieces.all(piece => win.has(piece)))
       expect said.contains("must go back") == not can_all_stay

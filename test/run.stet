@@ -30,7 +30,6 @@ fn start(from: Path = ".") -> exec.Child {
     settings: [exec.any_env("XDG_STATE_HOME", io.real_path("."))],
   }
 
-  // To pass arguments, write "{program} ARG" in place of `program`.
   :started(child) = exec.start(program, options) else panic("it didn't start")
   child
 }
