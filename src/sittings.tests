@@ -136,6 +136,21 @@ test "a scribe comes back to where they left off, and Guest starts afresh" with 
   })
 }
 
+test "a record is written byte for byte in its format, and opens from that text" with scenarios {
+  text = `{"puzzles":[{"stars":2,"pieces":[4,5],"hints":[{"give":4}]},`
+    + `{"stars":0,"pieces":[7],"hints":[]}`
+    + `,{"stars":0,"pieces":[],"hints":[]}`.repeat(22)
+    + `],"level":1,"has_seen_finale":false}`
+  on_new_machine(() => {
+    quit(start("", stars: 0), "h\r5\rn7\r")
+    expect saved_text() == text and text.size == 901
+
+    write_file(amiras_record, text)
+    screen = screen_of(start("Amira", stars: 2))
+    expect screen.contains("Puzzle 2 of") and screen.contains("short by 1/4 of")
+  })
+}
+
 test "different scribes play at once, but one scribe doesn't play twice" with scenarios {
   on_new_machine(() => {
     amira = start("Amira", stars: 0)
@@ -306,6 +321,29 @@ test "a sitting that can't open a puzzle still saves, and keeps what's in that o
   })
 }
 
+test "a shorter row's hint may undo a paid one, and costs another star" with scenarios {
+  on_new_machine(() => {
+    whole = start("", stars: 0)
+    press(whole, "pp2\r5\rh", "Hint: hand out 1/6.")
+    expect screen_of(whole).contains("Puzzle 23 of")
+    quit(whole, "\r")
+
+    shorter = start("--smallest 14", stars: 0)
+    press(shorter, "h", "Press Backspace to take back 1/6.")
+    expect screen_of(shorter).contains("Worth 1 star")
+    press(shorter, "\x7f7\r14\r", "Solved ★☆☆")
+    expect has_row(shorter, "Your share: 1/2 + 1/5 + 1/7 + 1/14 4 pieces")
+  })
+}
+
+test "of two --smallest options, the last counts" with scenarios {
+  (arguments, row) = each(
+    ("--smallest 10 --smallest 12", "2 3 4 5 6 7 8 9 10 11 12"),
+    ("--smallest 12 --smallest 10", "2 3 4 5 6 7 8 9 10"),
+  )
+  on_new_machine(() => expect has_row(start(arguments, stars: 0), row))
+}
+
 test "a bad --smallest gets a message and status 2, and makes no record" with scenarios {
   on_new_machine(
     () => for value in ["9", "25", "twelve", "1/12", "12.5", "-12", ""] {
@@ -404,6 +442,55 @@ test "Q asks while the record is damaged, and saves once it's deleted" with scen
     scenarios.remove_file(guests_record)
     quit(window, "")
     _ = start("", stars: 3)
+  })
+}
+
+test "Ctrl-C doesn't ask about unsaved stars, and leaves a damaged record alone" with scenarios {
+  on_new_machine(() => {
+    window = start("", stars: 0)
+    press(window, "4\r", "short by 1/5")
+    cut_record_short()
+    damaged = saved_text()
+    press(window, "5\r", "Not saved")
+    expect screen_of(window).contains("Solved ★★★")
+    interrupt(window, "")
+    expect saved_text() == damaged
+  })
+}
+
+test "with no stars yet, Q still saves a deleted record again" with scenarios {
+  on_new_machine(() => {
+    window = start("", stars: 0)
+    press(window, "4\r", "short by 1/5")
+    scenarios.remove_file(guests_record)
+    quit(window, "")
+
+    again = start("", stars: 0)
+    expect has_row(again, "Your share: 1/4 1 piece")
+    expect ["Puzzle 1 of", "short by 1/5 of"].all(text => screen_of(again).contains(text))
+  })
+}
+
+test "with no stars yet, Q quits at once and leaves a damaged record alone" with scenarios {
+  on_new_machine(() => {
+    window = start("", stars: 0)
+    press(window, "4\r", "short by 1/5")
+    cut_record_short()
+    damaged = saved_text()
+    quit(window, "")
+    expect saved_text() == damaged
+  })
+}
+
+test "Q says that a damaged record puts one star at risk, and then it's Not saved" with scenarios {
+  on_new_machine(() => {
+    window = start("", stars: 0)
+    press(window, "h\rh\r", "Solved ★☆☆")
+    cut_record_short()
+    press(window, "q", "Your 1 star won't be kept for next time.")
+    expect has_row(window, "Your record is gone, damaged or changed, and the game couldn't save.")
+    press(window, "\r", "Puzzle 1 of")
+    expect screen_of(window).contains("Not saved")
   })
 }
 
