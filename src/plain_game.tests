@@ -96,9 +96,9 @@ fn Model.save(edit self) {
 
 fn Model.unsaved_stars(self) -> Int { @stars() - @on_record().progress.sum(played => played.stars) }
 
-// The arrows are '<', '>', '^' and 'v', and Escape is 'e'. Where several pieces lead to a win, a
-// hint may suggest any of them, so `suggested` is the one that the game chose. The model only goes
-// along with a good one.
+// Keys are written as in src/player.tests. Where several pieces lead to a win, a hint may suggest
+// any of them, so `suggested` is the one that the game chose. The model only goes along with a good
+// one.
 pub fn Model.press(edit self, key: Char, suggested: Int) {
   before = @to_keep()
   @answer(key, suggested)
@@ -122,7 +122,7 @@ fn Model.answer(edit self, key: Char, suggested: Int) {
   }
 
   if @page is :map { return @answer_on_map(key) }
-  if key is '/' | '^' | 'v' | 'e' { return }  // The / stands for any key that the game doesn't use.
+  if key is '/' | '↑' | '↓' | '⎋' { return }  // The / stands for any key that the game doesn't use.
   if @page is :question {
     @page = @page_before_question
     return
@@ -132,10 +132,10 @@ fn Model.answer(edit self, key: Char, suggested: Int) {
   @notice = ""
   blamed = @blamed.take()
   match key {
-    '<' => @selected = max(@selected - 1, 2)
-    '>' => @selected = min(@selected + 1, @smallest)
+    '←' => @selected = max(@selected - 1, 2)
+    '→' => @selected = min(@selected + 1, @smallest)
     '\r' | ' ' => @hand_out()
-    'u' => @take_back(blamed else @selected)
+    'u' | '⌫' => @take_back(blamed else @selected)
     'r' => @progress[@level].pieces = []
     'h' => @hint(suggested)
     'n' if @solved() == 24 and not @has_seen_finale => (@page, @has_seen_finale) = (:finale, true)
@@ -149,13 +149,13 @@ fn Model.answer(edit self, key: Char, suggested: Int) {
 
 fn Model.answer_on_map(edit self, key: Char) {
   match key {
-    '<' => @cursor_column = max(@cursor_column - 1, 0)
-    '>' => @cursor_column = min(@cursor_column + 1, 5)
-    '^' => @cursor_row = max(@cursor_row - 1, 0)
-    'v' => @cursor_row = min(@cursor_row + 1, 3)
+    '←' => @cursor_column = max(@cursor_column - 1, 0)
+    '→' => @cursor_column = min(@cursor_column + 1, 5)
+    '↑' => @cursor_row = max(@cursor_row - 1, 0)
+    '↓' => @cursor_row = min(@cursor_row + 1, 3)
     '\r' | ' ' if not @is_open(@cursor_row * 6 + @cursor_column) => {}
     '\r' | ' ' => (@page, @level, @selected) = (:puzzle, @cursor_row * 6 + @cursor_column, 2)
-    'm' | 'e' => @page = :puzzle
+    'm' | '⎋' => @page = :puzzle
     else => {}
   }
 }

@@ -1,81 +1,12 @@
 // These tests play the game by its keys, with no terminal.
-import extra/tui { Frame }
-import ./plain_game { Model }
 import ./plain_math
-import ./record { Record }
-import ./saving { Records }
-import ./scribe
-
-// Stands in for the disk.
-shared type FakeRecords { is_failing: Bool = false, kept: Record? = none }
-
-FakeRecords is Records {
-  fn save(edit self, _name: scribe.Name, saved: Record) -> Records.save {
-    if @is_failing { return :failed }
-    @kept = saved
-    :saved
-  }
-
-  fn look(self, _name: scribe.Name) -> Records.look {
-    if @kept is some(saved) { :found(saved) } else { :not_found }
-  }
+import ./player {
+  FakeRecords, Pair, Player, every_key, game_after, loaves_in, rows_after_pause, rows_of,
+  screen_after, tablets_in, whole_loaves,
 }
+import ./saving { Records }
 
 with Records = FakeRecords {}
-
-const left = "\x1b[D"
-const right = "\x1b[C"
-const up = "\x1b[A"
-const down = "\x1b[B"
-const escape = "\x1b"
-const backspace = "\x7f"
-
-type Player { game: Game, session: ui.Session }
-
-fn Player.on_welcome_page(size: (Int, Int)) -> Player {
-  Player { game: Game.new("Abcdefghijkl"), session: ui.Session.new(size) }
-}
-
-// Starts at the first puzzle.
-fn Player.new(size: (Int, Int) = (80, 24)) -> Player {
-  var player = Player.on_welcome_page(size)
-  player.game.act(:give, 0s)
-  player
-}
-
-// Q asks only about stars that aren't saved, so the tests of its question begin like this.
-fn Player.unable_to_save() -> Player {
-  Records.is_failing = true
-  Player.new()
-}
-
-fn Player.press(edit self, typed: Str) -> Frame {
-  @session.send_keys(typed)
-  edit game = @game
-  @session.render((edit provider) => with ui.View = edit provider { show(edit game) })
-}
-
-// Lets time pass with no key pressed.
-fn Player.wait(edit self, pause: Duration) -> Frame {
-  @session.advance(pause)
-  @press("")
-}
-
-fn game_after(typed: Str) -> Game {
-  var player = Player.new()
-  _ = player.press(typed)
-  player.game
-}
-
-fn screen_after(typed: Str) -> Text {
-  var player = Player.new()
-  player.press(typed).text()
-}
-
-// The rows of the screen, with one space between words.
-fn rows_of(frame: Frame) -> List<Text> {
-  frame.text().lines().map(line => line.words().list().join(" "))
-}
 
 test "every puzzle shows its own task, and the whole of the greedy answer" {
   at = each(0..24)
@@ -102,7 +33,7 @@ test "the screen shows what's owed, and the greedy answer" {
 }
 
 test "a quarter and a fifth beat the greedy method" {
-  expect screen_after("{right}{right}\r{right} ").contains("2 pieces instead of 3!")
+  expect screen_after("→→\r→ ").contains("2 pieces instead of 3!")
 }
 
 test "the screen says exactly how short a share is" {
@@ -118,13 +49,13 @@ test "a refusal says why, until the next key" {
   expect screen_after("5\r\r").contains("already used 1/5")
   expect screen_after("\r").contains("1/2 is too big by 1/20.")
   expect screen_after("3\r9\r24\r").contains("1/24 is too big by 13/360.")
-  expect not screen_after("\r{right}").contains("too big")
+  expect not screen_after("\r→").contains("too big")
 }
 
 test "the arrows stop at both ends" {
-  expect game_after(left).selected == 2
-  expect game_after(right.repeat(30)).selected == 24
-  expect game_after("9{left}").selected == 8
+  expect game_after("←").selected == 2
+  expect game_after("→".repeat(30)).selected == 24
+  expect game_after("9←").selected == 8
 }
 
 test "typing a number picks that size" {
@@ -149,22 +80,14 @@ test "a stray 0 isn't the start of a number" { expect game_after("024").selected
 
 type Digits = List<game.Digit> where it.size <= 3
 
-// Only a 1 or a 2 can be the start of a size. The escapes are Up, Alt-H and Ctrl-R.
+// Only a 1 or a 2 can be the start of a size. The escapes are Alt-H and Ctrl-R.
 test "a typed size is chosen, unless the key just before it was 1 or 2" (
   earlier: Digits,
   size: bread.Piece,
 ) {
   set_time_limit(120s)
-  key = each("0", "3", "9", "/", "x", "\t", "\x1b[A", "\x1bh", "\x12", right, "\r", "h", "n", "??")
+  key = each("0", "3", "9", "/", "x", "\t", "↑", "\x1bh", "\x12", "→", "\r", "h", "n", "??")
   expect game_after("{earlier.map(digit => "{digit}").join("")}{key}{size}").selected == size
-}
-
-// Types `first`, waits, and types `second`. Returns the rows of the screen.
-fn rows_after_pause(first: Str, pause: Duration, second: Str) -> List<Text> {
-  var player = Player.new()
-  _ = player.press(first)
-  _ = player.wait(pause)
-  rows_of(player.press(second))
 }
 
 test "a 2 from before the player stopped to think doesn't join the next digit" {
@@ -204,17 +127,17 @@ test "waiting before and after a size doesn't change it" {
 }
 
 test "Backspace takes back the selected size, or else the latest" {
-  expect game_after("5\r6\r12\r6{backspace}").share().pieces == [5, 12]
-  expect game_after("5\r6\r12\r9{backspace}").share().pieces == [5, 6]
+  expect game_after("5\r6\r12\r6⌫").share().pieces == [5, 12]
+  expect game_after("5\r6\r12\r9⌫").share().pieces == [5, 6]
   expect game_after("5\r6\r12\ruU").share().pieces == [5]
-  expect screen_after(backspace).contains("nothing to take back")
+  expect screen_after("⌫").contains("nothing to take back")
 }
 
 test "R takes back every piece" { expect game_after("5\r6\rr").share().pieces.is_empty() }
 
 test "capitals work as small letters do, and Delete as Backspace does" {
   (key, same_as) =
-    each(("U", "u"), ("R", "r"), ("H", "h"), ("N", "n"), ("P", "p"), ("\x1b[3~", backspace))
+    each(("U", "u"), ("R", "r"), ("H", "h"), ("N", "n"), ("P", "p"), ("\x1b[3~", "⌫"))
   expect game_after("5\r6\r{key}") == game_after("5\r6\r{same_as}")
   expect game_after("5\r6\r{key}") != game_after("5\r6\r")
 }
@@ -225,10 +148,10 @@ test "Backspace follows a hint on a terminal that sends it as Ctrl-H" {
 
 test "a key does the same in each form that terminals send it" {
   (form, usual) = each(
-    ("\x1bOD", left),
-    ("\x1bOC", right),
+    ("\x1bOD", "←"),
+    ("\x1bOC", "→"),
     ("\x1bOM", "\r"),  // This is the keypad's Enter.
-    ("\x08", backspace),
+    ("\x08", "⌫"),
   )
   before = each("5\r6", "5\r6?")
   expect game_after("{before}{form}") == game_after("{before}{usual}")
@@ -238,14 +161,14 @@ test "a key does the same in each form that terminals send it" {
 test "other keys do nothing" {
   // Letters, Up, Tab, Ctrl-R, Alt-H and Alt-Q.
   var player = Player.new()
-  _ = player.press("5\r6{each("x", "y", "Y", "\x1b[A", "\t", "\x12", "\x1bh", "\x1bq")}")
+  _ = player.press("5\r6{each("x", "y", "Y", "↑", "\t", "\x12", "\x1bh", "\x1bq")}")
   expect player.game == game_after("5\r6") and not player.session.has_quit()
 }
 
 test "one key follows a hint" {
   expect screen_after("7\r5\rh").contains("must go back. Press Backspace to take back 1/7.")
-  expect screen_after("7\r5\rh{backspace}h").contains("hand out 1/4")
-  expect game_after("7\r5\rh{backspace}h\r").share().standing() == :won
+  expect screen_after("7\r5\rh⌫h").contains("hand out 1/4")
+  expect game_after("7\r5\rh⌫h\r").share().standing() == :won
 }
 
 test "a hint doesn't say that 1/8 must go back when the player can win with it" {
@@ -266,7 +189,7 @@ test "the puzzle says Not saved from when a save fails until one works" {
   Records.is_failing = true
   expect player.press("5\r").text().contains("Not saved") and player.game.stars() == 3
   Records.is_failing = false
-  expect player.press("{right}\r").text().contains("Not saved")  // That piece is refused.
+  expect player.press("→\r").text().contains("Not saved")  // That piece is refused.
   expect not player.press(each("n", "p", "u", "r", "h")).text().contains("Not saved")
   expect Records.kept == player.game.record()
 }
@@ -410,7 +333,7 @@ test "in a window of any size, Q keeps asking, Enter withdraws the question and 
 
 test "other keys leave the question showing" {
   // A letter, Up, Escape, Ctrl-Y, Alt-Y and a pasted Y.
-  key = each("x", "\x1b[A", "\x1b", "\x19", "\x1by", "\x1b[200~y\x1b[201~")
+  key = each("x", "↑", "⎋", "\x19", "\x1by", "\x1b[200~y\x1b[201~")
   var player = Player.unable_to_save()
   _ = player.press("4\r5\r")
   player.session.resize(each((80, 24), (60, 15)))
@@ -468,10 +391,6 @@ test "the picker dims just the sizes that are too big" {
   expect dimmed.map(run => run.text).join(" ").words().list().join(" ") == "2 3 4 7 8 9 10 11"
 }
 
-fn whole_loaves(frame: Frame) -> Int {
-  rows_of(frame).sum(row => row.words().filter(word => word.starts_with("▇")).size)
-}
-
 test "every loaf and every worker is drawn, and a win leaves no bread" {
   at = each(0..24)
   puzzle = levels.all[at].puzzle
@@ -520,7 +439,7 @@ test "a win earns three stars, less one for each hint, but never none" {
   expect game_after("4\r5\r").stars() == 3
   expect game_after("h\r5\r").stars() == 2
   expect game_after("h\rh\r").stars() == 1
-  expect game_after("3\rh{backspace}h\rh\r").stars() == 1
+  expect game_after("3\rh⌫h\rh\r").stars() == 1
   expect game_after("5\r6\r12\r").stars() == 0
 }
 
@@ -531,7 +450,7 @@ test "hearing the same hint again is free, but starting over doesn't refund it" 
 }
 
 test "stars are earned once, and kept" {
-  expect game_after("4\r5\r{backspace}\r").stars() == 3
+  expect game_after("4\r5\r⌫\r").stars() == 3
   expect game_after("4\r5\rrh\rh\r").stars() == 3
   expect screen_after("h\r5\rr").contains("Solved ★★☆")
 }
@@ -565,22 +484,6 @@ test "the workers cheer only for a win, and keep moving" {
   expect first.contains("Y  Y") and player.press("").text() != first
 }
 
-// The rows of the map's tablets, without their edges or the pictures beside them.
-fn tablets_in(frame: Frame) -> List<Text> {
-  margin = (frame.columns - 72) / 2 + 12
-  frame.text()
-    .lines()
-    .filter(line => ["╮", "│", "╯"].any(edge => line.contains(edge)))
-    .map(line => {
-      var writing = ""
-      for char in line.char_list()[margin..] {
-        writing.push_char(if "╭╮╰╯─│╔╗╚╝═║".contains("{char}") { ' ' } else { char })
-      }
-
-      writing.words().list().join(" ")
-    })
-}
-
 test "the map shows every puzzle, its stars, what's begun and the cursor" {
   var player = Player.new(each((76, 20), (80, 24), (121, 40)))
   Records.is_failing = each(false, true)
@@ -608,7 +511,7 @@ test "a puzzle is begun only while it's unsolved, and has pieces or a paid hint"
 }
 
 test "M or Escape leaves the map, with the same size chosen" {
-  expect game_after("n4\r9m{each("m", "M", escape)}") == game_after("n4\r9")
+  expect game_after("n4\r9m{each("m", "M", "⎋")}") == game_after("n4\r9")
 }
 
 test "the key line and the rules mention the map, in the smallest window" {
@@ -668,100 +571,6 @@ test "whatever is pressed, the screen says exactly what's missing" (actions: Lis
   }
 }
 
-// The game in its smallest window, beside the plain model. They're compared after every key.
-type Pair { player: Player = Player.new((76, 20)), model: Model = Model.new() }
-
-fn Pair.press(edit self, typed: Str) {
-  for key in typed.chars {
-    if @model.has_quit { return }
-    frame = @player.press(match key {
-      '<' => left
-      '>' => right
-      '^' => up
-      'v' => down
-      'e' => escape
-      else => "{key}"
-    })
-
-    @model.press(key, suggested: @player.game.selected)
-    expect @player.session.has_quit() == @model.has_quit
-    if not @model.has_quit { expect_agreement(frame, @model) }
-  }
-}
-
-// Waiting changes nothing on the screen that the model knows of.
-fn Pair.wait(edit self, pause: Duration) {
-  if @model.has_quit { return }
-  @model.wait(pause)
-  expect_agreement(@player.wait(pause), @model)
-}
-
-fn Pair.set_saving_fails(edit self, is_failing: Bool) {
-  Records.is_failing = is_failing
-  @model.is_saving_failing = is_failing
-}
-
-fn Pair.delete_record(edit self) {
-  Records.kept = none
-  @model.delete_record()
-}
-
-// Drops the game, whether or not it has quit, and starts again from what was saved.
-fn Pair.restart(edit self, smallest: bread.Smallest = 24) {
-  @player = Player.on_welcome_page((76, 20))
-  if Records.kept is some(saved) {
-    @player.game = Game.restore(@player.game.name, saved) else panic("its own record was refused")
-  }
-
-  @player.game.set_smallest(smallest)
-  @model.restart(smallest)
-  expect_agreement(@player.press(""), @model)
-  @press("\r")
-}
-
-// Shrinks the window by a row, types there, and puts it back.
-fn Pair.press_in_small_window(edit self, typed: Str) {
-  @set_rows(19)
-  @press(typed)
-  @set_rows(20)
-}
-
-fn Pair.set_rows(edit self, rows: Int) {
-  if @model.has_quit { return }
-  @player.session.resize((76, rows))
-  @model.is_window_small = rows < 20
-  expect_agreement(@player.press(""), @model)
-}
-
-fn expect_agreement(frame: Frame, model: Model) {
-  wanted = model.rows()
-  expect rows_of(frame).filter(row => row != "" and wanted.has(row))
-    == wanted.filter(row => row != "")
-  if model.is_window_small or model.page is not :puzzle | :map | :rules { return }
-  expect frame.text().contains("Not saved") != model.is_saved
-  if model.page is :rules { return }
-  if model.page is :map {
-    expect tablets_in(frame) == model.tablets()
-    return
-  }
-
-  // These rows are counted from the bottom, above the line of keys.
-  sentences = model.sentences()
-  expect rows_of(frame)[..frame.rows - 3].last_items(sentences.size) == sentences
-  highlighted = frame.runs()[frame.rows - 2].filter(run => run.style.reverse)
-  expect highlighted.map(run => run.text).join("").trim() == "{model.selected}"
-}
-
-fn Pair.obey_hint(edit self) {
-  @press("h")
-  @press(if @model.is_told_to_take_back() { "u" } else { "\r" })
-}
-
-fn Pair.win(edit self) {
-  @press("r")
-  for size in @model.a_win() { @press("{size}\r") }
-}
-
 test "the rank and the stars are right at every step of a whole game" {
   var pair = Pair {}
   for level in 0..24 {
@@ -811,16 +620,16 @@ test "any two digits, with any pause between them, choose what the plain model d
 
 test "the map's cursor stops at the edges, and only Enter leaves the puzzle behind" {
   var pair = Pair {}
-  pair.press("4\r5\rnhm^<<")
+  pair.press("4\r5\rnhm↑←←")
   on_first = pair.player.game
   pair.press("ruh5")
   expect on_first.page == :map(0) and pair.player.game == on_first
-  pair.press("vv>>\r")
+  pair.press("↓↓→→\r")
   screen = pair.player.press("").text()
   expect screen.contains("Puzzle 15 of") and screen.contains("Each worker is owed 7/45")
-  pair.press("9mvv")
+  pair.press("9m↓↓")
   expect pair.player.game.page == :map(20)
-  pair.press("e\r")
+  pair.press("⎋\r")
   rows = rows_of(pair.player.press(""))
   expect pair.player.game.level == 14 and rows.has("Your share: 1/9 1 piece")
   expect rows.has("Each worker is still short by 2/45 of a loaf.")
@@ -829,15 +638,15 @@ test "the map's cursor stops at the edges, and only Enter leaves the puzzle behi
 test "every key does on the map what the plain model does" {
   set_time_limit(120s)
   var pair = Pair {}
-  pair.press("7\r9m{each("", "v>", "vvv>>>>>")}")
-  typed = "{Char(every_key[each(0..every_key.size)])}"
+  pair.press("7\r9m{each("", "↓→", "↓↓↓→→→→→")}")
+  typed = each(every_key)
   if each(true, false) { pair.press_in_small_window(typed) } else { pair.press(typed) }
   pair.press("\r")
 }
 
 test "other keys do nothing on the map" {
   // Backspace, Ctrl-H, Delete, Tab, Alt-M, Shift-Down and a pasted M.
-  key = each(backspace, "\x08", "\x1b[3~", "\t", "\x1bm", "\x1b[1;2B", "\x1b[200~m\x1b[201~")
+  key = each("⌫", "\x08", "\x1b[3~", "\t", "\x1bm", "\x1b[1;2B", "\x1b[200~m\x1b[201~")
   expect game_after("5\rm{key}") == game_after("5\rm")
 }
 
@@ -867,12 +676,12 @@ test "with twelfths, nine puzzles are open" {
 test "the map marks a closed puzzle, says why, and won't go there" {
   var pair = Pair {}
   pair.restart(smallest: 12)
-  pair.press("m>>>>>\r ")
+  pair.press("m→→→→→\r ")
   frame = pair.player.press("")
   expect pair.player.game.page == :map(5) and tablets_in(frame)[0] == "1 2 3 4 5 6 ×"
   expect rows_of(frame).last()
     == "←↑↓→ move × needs a piece smaller than 1/12 M or Esc go back Q quit"
-  pair.press("<")
+  pair.press("←")
   expect pair.player.press("").text().contains("Enter or Space go there")
   pair.press("\r")
   expect pair.player.game.level == 4
@@ -909,8 +718,6 @@ test "solving every open puzzle doesn't earn the finale" {
 
 const all_solved = "Every puzzle for these sizes is solved. Smaller pieces open more."
 
-fn Pair.shows(edit self, text: Str) -> Bool { @player.press("").text().contains(text) }
-
 test "with twelfths, the ninth win says that every puzzle for these sizes is solved" {
   var pair = Pair {}
   pair.restart(smallest: 12)
@@ -928,13 +735,6 @@ test "with twelfths, the ninth win says that every puzzle for these sizes is sol
 
   pair.restart()
   expect pair.shows("Puzzle 1 of") and pair.shows("Press N to go on") and not pair.shows(all_solved)
-}
-
-fn Pair.win_every_open_puzzle(edit self) {
-  while not @player.game.round().is_solved() {
-    @win()
-    @press("p")
-  }
 }
 
 test "any shorter row says when it's finished, beside any notice, but only of a winning share" {
@@ -982,11 +782,6 @@ test "other refusals don't say where the sizes stop" {
   expect pair.shows(refusal) and not pair.shows("sizes stop")
 }
 
-// Counts the loaves, whether or not they've been cut.
-fn loaves_in(frame: Frame) -> Int {
-  frame.text().words().filter(word => ["▇", "▆", "▅"].any(crown => word.starts_with(crown))).size
-}
-
 test "a long refusal, the row's end and the most loaves all fit at any height" {
   Records.is_failing = true  // The warning takes a row.
   var player = Player.new((76, each(20..=40)))
@@ -1000,7 +795,7 @@ test "the right arrow stops at the end of any row" {
   var pair = Pair {}
   smallest = each(10..=24)
   pair.restart(smallest)
-  pair.press(">".repeat(smallest))
+  pair.press("→".repeat(smallest))
   expect pair.player.game.selected == smallest
 }
 
@@ -1033,14 +828,6 @@ test "with fifteenths in the smallest window, 1 and 5 join, but 1 and 6 don't" {
   expect pair.player.press("").text().contains("short by 13/60 of")
 }
 
-// Types with the whole row, and comes back with a shorter one.
-fn Pair.back_after(typed: Str, smallest: bread.Smallest) -> Pair {
-  var pair = Pair {}
-  pair.press(typed)
-  pair.restart(smallest)
-  pair
-}
-
 test "a piece from beyond the row can be taken back, but not handed out again" {
   var pair = Pair.back_after("5\r17\r", smallest: 12)
   expect pair.player.game.share().pieces == [5, 17]
@@ -1049,7 +836,7 @@ test "a piece from beyond the row can be taken back, but not handed out again" {
 }
 
 test "Backspace follows a hint about a piece beyond the row, while that hint shows" {
-  (typed, kept) = each(("hu", 5), ("5hu", 5), ("h/u", 5), ("h>u", 17))
+  (typed, kept) = each(("hu", 5), ("5hu", 5), ("h/u", 5), ("h→u", 17))
   var pair = Pair.back_after("17\r5\r", smallest: 12)
   pair.press(typed)
   expect pair.player.game.share().pieces == [kept]
@@ -1086,23 +873,21 @@ test "doing as the hints say wins, whatever was cut with a longer row" (
 ) {
   set_time_limit(120s)
   (row, column) = (level / 6 % 4, level % 6)
-  typed = "m{"v".repeat(row)}{">".repeat(column)}\r{cut.map(size => "{size}\r").join("")}"
+  typed = "m{"↓".repeat(row)}{"→".repeat(column)}\r{cut.map(size => "{size}\r").join("")}"
   puzzle = levels.all[row * 6 + column].puzzle
   var pair = Pair.back_after(typed, smallest: max(row_end, puzzle.smallest_needed))
   for _ in 0..cut.size + puzzle.greedy.size { pair.obey_hint() }
   expect pair.player.game.share().standing() is :won
 }
 
-const every_key = "<>^ve\r urhnpm?qy/0123456789"
-
-fn key_chosen_by(choice: u8) -> Text { "{Char(every_key[choice % every_key.size])}" }
+fn key_chosen_by(choice: u8) -> Text { every_key[choice % every_key.size] }
 
 test "every key does to the question about quitting what the plain model does" {
   set_time_limit(120s)
   var pair = Pair {}
   pair.set_saving_fails(true)
-  pair.press("4\r5\r{each("", "mv")}")
-  typed = "q{Char(every_key[each(0..every_key.size)])}{each("q", "y", "u")}"
+  pair.press("4\r5\r{each("", "m↓")}")
+  typed = "q{each(every_key)}{each("q", "y", "u")}"
   if each(true, false) { pair.press_in_small_window(typed) } else { pair.press(typed) }
 }
 
@@ -1147,7 +932,7 @@ test "whatever is played, the screen agrees with the plain model" (
         pair.press_in_small_window(key_chosen_by(first) + key_chosen_by(second))
       :set_saving_fails(is_failing) => pair.set_saving_fails(is_failing)
       :on_map(first, second, third) => pair.press(
-        "m{["<", ">", "^", "v"][first % 4]}{key_chosen_by(second)}{key_chosen_by(third)}"
+        "m{["←", "→", "↑", "↓"][first % 4]}{key_chosen_by(second)}{key_chosen_by(third)}"
       )
       :delete_record => pair.delete_record()
       :quit => pair.press("q")
