@@ -55,10 +55,12 @@ pub fn Player.new(size: (Int, Int) = (80, 24)) -> Player {
   player
 }
 
-// Q asks only about stars that aren't saved, so the tests of its question begin like this.
-pub fn Player.unable_to_save() -> Player {
+// Has won the first puzzle's three stars while saving fails, so that Q has something to ask about.
+pub fn Player.with_unsaved_win() -> Player {
   Records.is_failing = true
-  Player.new()
+  var player = Player.new()
+  _ = player.press("4\r5\r")
+  player
 }
 
 pub fn Player.press(edit self, typed: Str) -> Frame {
@@ -67,10 +69,14 @@ pub fn Player.press(edit self, typed: Str) -> Frame {
   @session.render((edit provider) => with ui.View = edit provider { view.show(edit game) })
 }
 
+pub fn Player.frame(edit self) -> Frame { @press("") }
+
+pub fn Player.shows(edit self, text: Str) -> Bool { @frame().text().contains(text) }
+
 // Lets time pass with no key pressed.
 pub fn Player.wait(edit self, pause: Duration) -> Frame {
   @session.advance(pause)
-  @press("")
+  @frame()
 }
 
 pub fn game_after(typed: Str) -> Game {
@@ -125,6 +131,15 @@ pub fn loaves_in(frame: Frame) -> Int {
 // The game in its smallest window, beside the plain model. They're compared after every key.
 pub data Pair { player: Player = Player.new((76, 20)), model: Model = Model.new() }
 
+pub fn Pair.with_unsaved_win() -> Pair {
+  var pair = Pair {}
+  pair.set_saving_fails(true)
+  pair.press("4\r5\r")
+  pair
+}
+
+pub fn Pair.with_row_end(smallest: bread.Smallest) -> Pair { Pair.back_after("", smallest) }
+
 // Types with the whole row, and comes back with a shorter one.
 pub fn Pair.back_after(typed: Str, smallest: bread.Smallest) -> Pair {
   var pair = Pair {}
@@ -150,7 +165,9 @@ pub fn Pair.wait(edit self, pause: Duration) {
   expect_agreement(@player.wait(pause), @model)
 }
 
-pub fn Pair.shows(edit self, text: Str) -> Bool { @player.press("").text().contains(text) }
+pub fn Pair.shows(edit self, text: Str) -> Bool { @player.shows(text) }
+
+pub fn Pair.has_row(edit self, row: Str) -> Bool { rows_of(@player.frame()).has(row) }
 
 pub fn Pair.set_saving_fails(edit self, is_failing: Bool) {
   Records.is_failing = is_failing
@@ -171,7 +188,7 @@ pub fn Pair.restart(edit self, smallest: bread.Smallest = 24) {
 
   @player.game.set_smallest(smallest)
   @model.restart(smallest)
-  expect_agreement(@player.press(""), @model)
+  expect_agreement(@player.frame(), @model)
   @press("\r")
 }
 
@@ -186,7 +203,7 @@ fn Pair.set_rows(edit self, rows: Int) {
   if @model.has_quit { return }
   @player.session.resize((76, rows))
   @model.is_window_small = rows < 20
-  expect_agreement(@player.press(""), @model)
+  expect_agreement(@player.frame(), @model)
 }
 
 pub fn Pair.obey_hint(edit self) {

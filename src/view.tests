@@ -209,7 +209,8 @@ test "Q quits at once if the stars are saved, even if the pieces aren't" {
 }
 
 test "Q tries to save again, even while its question shows" {
-  var player = Player.unable_to_save()
+  Records.is_failing = true
+  var player = Player.new()
   _ = player.press(each("4\r5\r", "4\r5\rq", "h"))
   Records.is_failing = false
   _ = player.press("q")
@@ -260,38 +261,35 @@ test "the question says why the stars are at risk, in the smallest window" {
   pair.press("4\r5\r")
   pair.set_saving_fails(true)
   pair.press("n4\r7\rq")
-  expect rows_of(pair.player.press(""))
-    .has("That's what you've won since the game was last able to save.")
+  expect pair.has_row("That's what you've won since the game was last able to save.")
   pair.delete_record()
   pair.press("q")
-  expect rows_of(pair.player.press(""))
-    .has("Your record is gone, damaged or changed, and the game couldn't save.")
+  expect pair.has_row("Your record is gone, damaged or changed, and the game couldn't save.")
 }
 
 test "Q asks first if there are stars to lose" {
-  var player = Player.unable_to_save()
-  expect player.press("4\r5\rq").text().contains("Your 3 stars won't be kept")
+  var player = Player.with_unsaved_win()
+  expect player.press("q").text().contains("Your 3 stars won't be kept")
   expect player.press("\r").text().contains("You beat") and not player.session.has_quit()
   _ = player.press(each("qy", "QY"))
   expect player.session.has_quit()
 }
 
 test "withdrawing the question returns to the rules, if Q was pressed there" {
-  var pair = Pair {}
-  pair.set_saving_fails(true)
-  pair.press("4\r5\r?q\r")
-  expect pair.player.press("").text().contains("No size may be used twice")
+  var pair = Pair.with_unsaved_win()
+  pair.press("?q\r")
+  expect pair.shows("No size may be used twice")
 }
 
 test "holding Q down doesn't answer its own question" {
-  var player = Player.unable_to_save()
-  screen = player.press("4\r5\r{"q".repeat(30)}").text()
+  var player = Player.with_unsaved_win()
+  screen = player.press("q".repeat(30)).text()
   expect not player.session.has_quit() and screen.contains("Your 3 stars won't be kept")
 }
 
 test "Y answers the question, N withdraws it, and Y does nothing at other times" {
-  var player = Player.unable_to_save()
-  won = player.press("4\r5\r").text()
+  var player = Player.with_unsaved_win()
+  won = player.frame().text()
   expect player.press("y").text() == won and not player.session.has_quit()
   expect player.press("q".repeat(30)).text().contains("Press Y to quit, or Enter to keep playing.")
   expect player.press("n").text() == won and not player.session.has_quit()
@@ -301,14 +299,15 @@ test "Y answers the question, N withdraws it, and Y does nothing at other times"
 }
 
 test "in a window that's too small, Y quits only while the question shows" {
-  var player = Player.unable_to_save()
-  _ = player.press("4\r5\r")
+  var player = Player.with_unsaved_win()
   player.session.resize((60, 15))
   question = player.press("q").text()
   expect question.contains("lose your 3 stars")
   request = player.press("\r").text()
   expect request.contains("Please make the window at least 76 by 20")
   expect player.press("y").text() == request and not player.session.has_quit()
+  expect player.press("q\r").text() == request
+  expect player.press("q").text() == question and not player.session.has_quit()
   expect player.press("qq").text() == question and not player.session.has_quit()
   _ = player.press("Y")
   expect player.session.has_quit()
@@ -319,8 +318,7 @@ test "in a window of any size, Q keeps asking, Enter withdraws the question and 
   rows: u8,
 ) {
   set_time_limit(120s)
-  var player = Player.unable_to_save()
-  _ = player.press("4\r5\r")
+  var player = Player.with_unsaved_win()
   won = player.game
   player.session.resize((Int(columns), Int(rows)))
   _ = player.press("qQq")
@@ -334,19 +332,10 @@ test "in a window of any size, Q keeps asking, Enter withdraws the question and 
 test "other keys leave the question showing" {
   // A letter, Up, Escape, Ctrl-Y, Alt-Y and a pasted Y.
   key = each("x", "↑", "⎋", "\x19", "\x1by", "\x1b[200~y\x1b[201~")
-  var player = Player.unable_to_save()
-  _ = player.press("4\r5\r")
+  var player = Player.with_unsaved_win()
   player.session.resize(each((80, 24), (60, 15)))
   _ = player.press("q{key}")
   expect player.game.is_leaving and not player.session.has_quit()
-}
-
-test "Enter withdraws the question in a window that's too small" {
-  var player = Player.unable_to_save()
-  _ = player.press("4\r5\r")
-  player.session.resize((60, 15))
-  expect player.press("q\r").text().contains("Please make the window")
-  expect player.press("q").text().contains("3 stars") and not player.session.has_quit()
 }
 
 test "Q quits in a window that's too small" {
@@ -356,8 +345,7 @@ test "Q quits in a window that's too small" {
 }
 
 test "Q asks first in a window that's too small, if there are stars to lose" {
-  var player = Player.unable_to_save()
-  _ = player.press("4\r5\r")
+  var player = Player.with_unsaved_win()
   player.session.resize(each((40, 10), (75, 24), (80, 19), (20, 5)))
   expect player.press(each("q", "Q")).text().words().list().join(" ")
     == "Press Y to quit and lose your 3 stars, or Enter to keep playing."
@@ -367,13 +355,11 @@ test "Q asks first in a window that's too small, if there are stars to lose" {
 }
 
 test "a player who was asked in a small window can make it bigger and keep playing" {
-  var player = Player.unable_to_save()
-  _ = player.press("4\r5\r")
+  var player = Player.with_unsaved_win()
   player.session.resize((40, 10))
-  expect player.press("q").text().words().list().join(" ")
-    == "Press Y to quit and lose your 3 stars, or Enter to keep playing."
+  _ = player.press("q")
   player.session.resize((80, 24))
-  expect player.press("").text().contains("LEAVING ALREADY?")
+  expect player.shows("LEAVING ALREADY?")
   expect player.press("\r").text().contains("Solved ★★★") and not player.session.has_quit()
 }
 
@@ -400,7 +386,7 @@ test "every loaf and every worker is drawn, and a win leaves no bread" {
   expect frame.text().count("Λ") == puzzle.workers
 
   while player.game.share().standing() is not :won { _ = player.press("h\r") }
-  expect not player.press("").text().contains("▇")
+  expect not player.shows("▇")
 }
 
 test "the puzzle with the most loaves fits at any height" {
@@ -424,7 +410,7 @@ test "a window that's too small says so, and the game waits" {
   var player = Player.new(each((75, 24), (80, 19)))
   expect player.press("4\r").text().contains("at least 76 by 20")
   player.session.resize((76, 20))
-  expect player.press("").text().contains("is owed 9/20")
+  expect player.shows("is owed 9/20")
 }
 
 test "a screen of any size can be drawn" (columns: u8, rows: u8) {
@@ -481,7 +467,7 @@ test "the workers cheer only for a win, and keep moving" {
   var player = Player.new()
   first = player.press("4\r5\r").text()
   player.session.advance(cheering_beat)
-  expect first.contains("Y  Y") and player.press("").text() != first
+  expect first.contains("Y  Y") and player.frame().text() != first
 }
 
 test "the map shows every puzzle, its stars, what's begun and the cursor" {
@@ -516,7 +502,7 @@ test "M or Escape leaves the map, with the same size chosen" {
 
 test "the key line and the rules mention the map, in the smallest window" {
   var player = Player.new((least_columns, least_rows))
-  expect rows_of(player.press("")).last()
+  expect rows_of(player.frame()).last()
     == "←→ size Enter hand out Backspace take back H hint N next M map ? help"
   expect rows_of(player.press("?")).has("M see all the puzzles on a map")
 }
@@ -525,7 +511,7 @@ test "the game opens on the rules, which fit the smallest window" {
   var player = Player.on_welcome_page((least_columns, least_rows))
   is_saved = each(true, false)
   player.game.note_save(has_worked: is_saved)
-  rules = player.press("").text()
+  rules = player.frame().text()
   expect rules.contains("Not saved") != is_saved and rules.contains("Press Enter to play.")
   expect rules.contains("No size may be used twice") and not rules.contains("…")
   expect player.press("\r").text().contains("is owed 9/20") and player.game.notice is none
@@ -544,7 +530,7 @@ test "solving every level leads to the finale, once" {
     _ = player.press("n")
   }
 
-  finale = player.press("").text()
+  finale = player.frame().text()
   expect finale.contains("Royal Scribe") and finale.contains("24 of 72 stars")
   expect player.press("\rn").text().contains("Puzzle 1 of 24")
 }
@@ -564,7 +550,7 @@ test "whatever is pressed, the screen says exactly what's missing" (actions: Lis
       (top, bottom) = (top / common, bottom / common)
     }
 
-    screen = player.press("").text()
+    screen = player.frame().text()
     expect top >= 0 and screen.contains(" {top}/{bottom} of a loaf") == (top > 0)
     expect screen.contains("You beat")
       == (top == 0 and share.pieces.size < share.puzzle.greedy.size)
@@ -603,9 +589,8 @@ test "the size that's named is the one that went back" {
 }
 
 test "a digit from before the question about quitting doesn't join one after it" {
-  var pair = Pair {}
-  pair.set_saving_fails(true)
-  pair.press("4\r5\r1q\r2")
+  var pair = Pair.with_unsaved_win()
+  pair.press("1q\r2")
   expect pair.player.game.selected == 2
 }
 
@@ -625,14 +610,12 @@ test "the map's cursor stops at the edges, and only Enter leaves the puzzle behi
   pair.press("ruh5")
   expect on_first.page == :map(0) and pair.player.game == on_first
   pair.press("↓↓→→\r")
-  screen = pair.player.press("").text()
-  expect screen.contains("Puzzle 15 of") and screen.contains("Each worker is owed 7/45")
+  expect pair.shows("Puzzle 15 of") and pair.shows("Each worker is owed 7/45")
   pair.press("9m↓↓")
   expect pair.player.game.page == :map(20)
   pair.press("⎋\r")
-  rows = rows_of(pair.player.press(""))
-  expect pair.player.game.level == 14 and rows.has("Your share: 1/9 1 piece")
-  expect rows.has("Each worker is still short by 2/45 of a loaf.")
+  expect pair.player.game.level == 14 and pair.has_row("Your share: 1/9 1 piece")
+  expect pair.has_row("Each worker is still short by 2/45 of a loaf.")
 }
 
 test "every key does on the map what the plain model does" {
@@ -659,14 +642,12 @@ test "a share of many small pieces still says exactly what's missing" {
 
 test "N and P go round just the puzzles that the row's sizes can win" {
   set_time_limit(120s)
-  var pair = Pair {}
-  pair.restart(smallest: each(10..=24))
+  var pair = Pair.with_row_end(each(10..=24))
   pair.press("{each("n", "p").repeat(24)}m")
 }
 
 test "with twelfths, nine puzzles are open" {
-  var pair = Pair {}
-  pair.restart(smallest: 12)
+  var pair = Pair.with_row_end(12)
   for number in [2, 3, 4, 5, 7, 8, 9, 10, 1] {
     pair.press("n")
     expect pair.player.game.level + 1 == number
@@ -674,15 +655,14 @@ test "with twelfths, nine puzzles are open" {
 }
 
 test "the map marks a closed puzzle, says why, and won't go there" {
-  var pair = Pair {}
-  pair.restart(smallest: 12)
+  var pair = Pair.with_row_end(12)
   pair.press("m→→→→→\r ")
-  frame = pair.player.press("")
+  frame = pair.player.frame()
   expect pair.player.game.page == :map(5) and tablets_in(frame)[0] == "1 2 3 4 5 6 ×"
   expect rows_of(frame).last()
     == "←↑↓→ move × needs a piece smaller than 1/12 M or Esc go back Q quit"
   pair.press("←")
-  expect pair.player.press("").text().contains("Enter or Space go there")
+  expect pair.shows("Enter or Space go there")
   pair.press("\r")
   expect pair.player.game.level == 4
 }
@@ -705,8 +685,7 @@ test "a scribe who left off in a closed puzzle starts in the next open one, and 
 }
 
 test "solving every open puzzle doesn't earn the finale" {
-  var pair = Pair {}
-  pair.restart(smallest: 10)
+  var pair = Pair.with_row_end(10)
   for _ in 0..9 {
     pair.win()
     pair.press("n")
@@ -719,8 +698,7 @@ test "solving every open puzzle doesn't earn the finale" {
 const all_solved = "Every puzzle for these sizes is solved. Smaller pieces open more."
 
 test "with twelfths, the ninth win says that every puzzle for these sizes is solved" {
-  var pair = Pair {}
-  pair.restart(smallest: 12)
+  var pair = Pair.with_row_end(12)
   for _ in 0..8 {
     pair.win()
     expect pair.shows("Press N to go on") and not pair.shows(all_solved)
@@ -739,8 +717,7 @@ test "with twelfths, the ninth win says that every puzzle for these sizes is sol
 
 test "any shorter row says when it's finished, beside any notice, but only of a winning share" {
   set_time_limit(120s)
-  var pair = Pair {}
-  pair.restart(smallest: each(10..=23))
+  var pair = Pair.with_row_end(each(10..=23))
   pair.set_saving_fails(true)  // The warning takes a row.
   pair.win_every_open_puzzle()
   for typed in ["p", "h", "\r"] {
@@ -761,8 +738,7 @@ test "smaller pieces aren't promised to open more once all 24 are solved" {
 
 test "typing the greedy method's crumb says where the sizes stop" {
   (smallest, refusal) = each((24, "1/18 is too big by 1/20."), (12, "1/8 is too big by 43/360."))
-  var pair = Pair {}
-  pair.restart(smallest)
+  var pair = Pair.with_row_end(smallest)
   pair.press("3\r9\r180\r")
   expect pair.player.game.share().pieces == [3, 9] and pair.shows("short by 1/180 of")
   expect pair.shows(refusal) and pair.shows("The sizes stop at 1/{smallest}.")
@@ -776,8 +752,7 @@ test "other refusals don't say where the sizes stop" {
     ("5\r6\r12\r9\r", "too big by 1/9."),  // It isn't short at all.
     ("4\r5\r9\r", "too big by 1/9."),
   )
-  var pair = Pair {}
-  pair.restart(smallest: each(12, 24))
+  var pair = Pair.with_row_end(each(12, 24))
   pair.press(typed)
   expect pair.shows(refusal) and not pair.shows("sizes stop")
 }
@@ -792,9 +767,8 @@ test "a long refusal, the row's end and the most loaves all fit at any height" {
 }
 
 test "the right arrow stops at the end of any row" {
-  var pair = Pair {}
   smallest = each(10..=24)
-  pair.restart(smallest)
+  var pair = Pair.with_row_end(smallest)
   pair.press("→".repeat(smallest))
   expect pair.player.game.selected == smallest
 }
@@ -812,20 +786,18 @@ test "two digits join only if they make a size in the row" {
     (20, "21", 10),
     (23, "24", 4),
   )
-  var pair = Pair {}
-  pair.restart(smallest)
+  var pair = Pair.with_row_end(smallest)
   pair.press(typed)
   expect pair.player.game.selected == size
 }
 
 test "with fifteenths in the smallest window, 1 and 5 join, but 1 and 6 don't" {
-  var pair = Pair {}
-  pair.restart(smallest: 15)
+  var pair = Pair.with_row_end(15)
   pair.press("15\r")
-  expect pair.model.pieces() == [15] and pair.player.press("").text().contains("short by 23/60 of")
+  expect pair.model.pieces() == [15] and pair.shows("short by 23/60 of")
   pair.press("16\r")
   expect pair.model.pieces() == [15, 6]
-  expect pair.player.press("").text().contains("short by 13/60 of")
+  expect pair.shows("short by 13/60 of")
 }
 
 test "a piece from beyond the row can be taken back, but not handed out again" {
@@ -853,8 +825,7 @@ test "a hint never suggests a size beyond the row, but builds on one that's cut"
 
 test "every open puzzle can be won by its hints, with any row" {
   set_time_limit(120s)
-  var pair = Pair {}
-  pair.restart(smallest: each(10..=24))
+  var pair = Pair.with_row_end(each(10..=24))
   while not pair.player.game.round().is_solved() {
     while not pair.player.game.round().is_solved() { pair.press("h\r") }
     pair.press("n")
@@ -884,9 +855,8 @@ fn key_chosen_by(choice: u8) -> Text { every_key[choice % every_key.size] }
 
 test "every key does to the question about quitting what the plain model does" {
   set_time_limit(120s)
-  var pair = Pair {}
-  pair.set_saving_fails(true)
-  pair.press("4\r5\r{each("", "m↓")}")
+  var pair = Pair.with_unsaved_win()
+  pair.press(each("", "m↓"))
   typed = "q{each(every_key)}{each("q", "y", "u")}"
   if each(true, false) { pair.press_in_small_window(typed) } else { pair.press(typed) }
 }
