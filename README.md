@@ -165,7 +165,7 @@ program is built, so one that couldn't be won, or whose greedy answer overflowed
 - The pictures and the layout.
 - That following the hints ends in a win.
 
-src/view.tests plays generated moves and a whole game beside a plain model, and compares the screen
+src/any_moves.tests plays generated moves and a whole game beside a plain model, and compares the screen
 after every key, pause, resize and restart, with any row, and with saving working or failing.
 src/sittings.tests runs the whole program on a simulated machine, with `--smallest`, several scribes,
 kills and disk faults.

@@ -1,6 +1,6 @@
 // Types into the built program, PROGRAM, on a terminal of its own, and checks what it draws.
 //
-// This plays only the first puzzle. Whole screens are tested in src/view.tests.
+// This plays only the first puzzle. Whole screens are tested with src/player.tests.
 import exec
 import io
 import net
