@@ -1,6 +1,6 @@
 // Plays generated moves beside the plain model.
 import ./bread
-import ./player { FakeRecords, Pair, every_key }
+import ./player { FakeRecords, Pair, SmallestOption, every_key }
 import ./saving { Records }
 
 with Records = FakeRecords {}
@@ -20,7 +20,7 @@ type Move =
   | delete_record
   | quit
   | restart
-  | restart_with(bread.Smallest)
+  | restart_with(SmallestOption)
   | on_map(u8, u8, u8)
 
 type Moves = List<Move> where it.size <= 25
@@ -53,7 +53,7 @@ test "whatever is played, the screen agrees with the plain model" (
       :delete_record => pair.delete_record()
       :quit => pair.press("q")
       :restart => pair.restart()
-      :restart_with(smallest) => pair.restart(smallest)
+      :restart_with(row_end) => pair.restart(row_end)
       :wait(tenths) => pair.wait(100ms * tenths)
       :type_slowly(size, tenths) => for digit in "{size}".chars {
         pair.press("{digit}")

@@ -10,14 +10,17 @@ pub const loaf = 5_354_228_880
 // A size that the player can pick, named by its denominator: 4 is a quarter of a loaf.
 pub type Piece = Int where fewest_parts <= it <= most_parts
 
-// Where the row of sizes may end. It always has 1/10, since typing a 1 chooses that.
-pub type Smallest = Int where 10 <= it <= most_parts, "has to be a whole number from 10 to 24"
+// The row of sizes runs from 2 up to this denominator, so it has each `piece <= row_end`.
+pub type RowEnd = Int where fewest_parts <= it <= most_parts
 
-// The sizes that are left out when the row ends at `smallest`.
-pub fn sizes_beyond(smallest: Piece) -> List<Piece> {
-  claim every piece: Piece { result.has(piece) == (piece > smallest) }
+// The arithmetic works with any row, but a player's has to reach 1/10, which typing a 1 chooses.
+pub const least_playable_row_end = 10
 
-  List.filled_by(most_parts - smallest, at => smallest + 1 + at)
+// The sizes that are left out when the row ends at `row_end`.
+pub fn sizes_beyond(row_end: RowEnd) -> List<Piece> {
+  claim every piece: Piece { result.has(piece) == (piece > row_end) }
+
+  List.filled_by(most_parts - row_end, at => row_end + 1 + at)
 }
 
 pub fn specks(piece: Piece) -> Int {

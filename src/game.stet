@@ -1,5 +1,5 @@
 // The state of the game, and what the player can do to it. This knows nothing about the screen.
-import ./bread { Piece, Smallest, weight }
+import ./bread { Piece, RowEnd, least_playable_row_end, weight }
 import ./hint { Hint, is_sound }
 import ./levels { Direction, per_place }
 import ./record { Record }
@@ -40,9 +40,9 @@ pub type Page = welcome | puzzle | finale | map(cursor: Size)
 // The answer to the player's last key.
 pub type Notice = refused(Piece, Refusal) | hinted(Hint) | took_back(Piece) | nothing_to_take_back
 
-spec fn is_true_of(notice: Notice, share: Share, smallest: Smallest) -> Bool {
+spec fn is_true_of(notice: Notice, share: Share, row_end: RowEnd) -> Bool {
   match notice {
-    :hinted(advice) => is_sound(advice, share, smallest)
+    :hinted(advice) => is_sound(advice, share, row_end)
     :refused(piece, :already_used) => share.pieces.has(piece)
     :refused(piece, :too_big(excess)) =>
       excess > 0 and weight(share.pieces + [piece]) == share.puzzle.portion + excess
@@ -60,7 +60,7 @@ pub type Game {
   pub readonly is_leaving: Bool = false,
   pub readonly level: Size = 0,
   // Where the row of sizes ends in this sitting.
-  pub readonly smallest: Smallest = bread.most_parts,
+  pub readonly row_end: RowEnd = bread.most_parts,
   pub readonly selected: Piece = 2,
   pub readonly notice: Notice? = none,
   // This is false from when a save fails until one works.
@@ -78,13 +78,14 @@ pub type Game {
   claim every at, played in @rounds { played.share.puzzle == levels.all[at].puzzle }
 
   // The chosen size is in the row, and the player is never in a puzzle that the row can't win.
-  claim @selected <= @smallest
-  claim @rounds[@level].share.puzzle.is_open(@smallest)
+  claim @row_end >= least_playable_row_end
+  claim @selected <= @row_end
+  claim @rounds[@level].share.puzzle.is_open(@row_end)
 
   // A notice never outlives the share that it's about, and a hint's piece stays selected if it's in
   // the row.
-  claim if @notice is some(shown) { is_true_of(shown, @rounds[@level].share, @smallest) }
-  claim if @notice is some(:hinted(:give(piece) | :take_back(piece))) and piece <= @smallest {
+  claim if @notice is some(shown) { is_true_of(shown, @rounds[@level].share, @row_end) }
+  claim if @notice is some(:hinted(:give(piece) | :take_back(piece))) and piece <= @row_end {
     @selected == piece
   }
 
@@ -163,18 +164,19 @@ pub fn Game.record(self) -> Record {
   Record { puzzles, level: @level, has_seen_finale: @has_seen_finale }
 }
 
-// Ends the row at `smallest`, and moves on if that closes the current puzzle.
-pub fn Game.set_smallest(edit self, smallest: Smallest) {
-  claim @smallest == smallest and @selected == 2 and @page == old @page
+// Ends the row at `row_end`, and moves on if that closes the current puzzle.
+pub fn Game.set_row_end(edit self, row_end: RowEnd) {
+  proved require row_end >= least_playable_row_end
+  claim @row_end == row_end and @selected == 2 and @page == old @page
   claim @rounds == old @rounds and @saved_stars == old @saved_stars
   claim @has_seen_finale == old @has_seen_finale
-  claim if (old self).share().puzzle.is_open(smallest) { @record() == (old self).record() }
+  claim if (old self).share().puzzle.is_open(row_end) { @record() == (old self).record() }
   claim never panics
 
   @notice = none
   @selected = bread.fewest_parts
-  @level = levels.first_open(@level, :forward, smallest)
-  @smallest = smallest
+  @level = levels.first_open(@level, :forward, row_end)
+  @row_end = row_end
 }
 
 pub fn Game.note_save(edit self, has_worked: Bool) {
@@ -232,7 +234,7 @@ pub fn Game.round(self) -> read Round { @rounds[@level] }
 
 pub fn Game.share(self) -> read Share { @rounds[@level].share }
 
-pub fn Game.is_open(self, level: Int) -> Bool { @rounds[level].share.puzzle.is_open(@smallest) }
+pub fn Game.is_open(self, level: Int) -> Bool { @rounds[level].share.puzzle.is_open(@row_end) }
 
 pub fn Game.stars(self) -> Int { @rounds.sum(played => played.stars) }
 
@@ -241,7 +243,7 @@ pub fn Game.solved_count(self) -> Int { @rounds.count(played => played.is_solved
 // Whether there are puzzles left to solve, but all of them are closed.
 pub fn Game.needs_smaller_pieces(self) -> Bool {
   @solved_count() < @rounds.size
-    and @rounds.all(played => played.is_solved() or not played.share.puzzle.is_open(@smallest))
+    and @rounds.all(played => played.is_solved() or not played.share.puzzle.is_open(@row_end))
 }
 
 // `now` is when the key was pressed, as the time since the program started.
@@ -253,7 +255,7 @@ pub fn Game.act(edit self, action: Action, now: Duration) {
     every at, was in old @rounds { @rounds[at].stars == was.stars }
   }
 
-  claim @smallest == old @smallest
+  claim @row_end == old @row_end
   claim if action is not :next_level | :previous_level { @level == old @level }
   claim if action is not :give | :take_back | :start_over | :hint { @rounds == old @rounds }
 
@@ -274,7 +276,7 @@ pub fn Game.act(edit self, action: Action, now: Duration) {
 
   claim if is_playing and action is :take_back and not cut.is_empty() {
     piece = match old @notice {
-      some(:hinted(:take_back(blamed))) if blamed > @smallest => blamed
+      some(:hinted(:take_back(blamed))) if blamed > @row_end => blamed
       else => if cut.has(old @selected) { old @selected } else { cut[cut.size - 1] }
     }
 
@@ -284,7 +286,7 @@ pub fn Game.act(edit self, action: Action, now: Duration) {
   claim if action is :take_back and cut.is_empty() { @rounds == old @rounds }
   claim if is_playing and action is :start_over { @share().pieces.is_empty() }
   claim if is_playing and action is :hint {
-    @share().pieces == cut and @notice == :hinted(hint.advise(@share(), @smallest))
+    @share().pieces == cut and @notice == :hinted(hint.advise(@share(), @row_end))
   }
 
   // A hint is paid for, and nothing else is.
@@ -307,7 +309,7 @@ pub fn Game.act(edit self, action: Action, now: Duration) {
     alone = if digit == 0 { old @selected } else if digit == 1 { 10 } else { digit }
     @selected == match old @tens {
       some(first) if first.digit == 2 and now - first.typed_at > 1500ms => alone
-      some(first) if first.digit * 10 + digit <= @smallest => first.digit * 10 + digit
+      some(first) if first.digit * 10 + digit <= @row_end => first.digit * 10 + digit
       else => alone
     }
   }
@@ -349,7 +351,7 @@ pub fn Game.act(edit self, action: Action, now: Duration) {
 pub fn Game.is_on_map(self) -> Bool { @page is :map(_) and not @is_leaving }
 
 pub fn Game.act_on_map(edit self, action: MapAction) {
-  claim @rounds == old @rounds and @saved_stars == old @saved_stars and @smallest == old @smallest
+  claim @rounds == old @rounds and @saved_stars == old @saved_stars and @row_end == old @row_end
 
   // The cursor moves one step, and stops at the edges of four rows of six.
   claim if old @page is :map(cursor) {
@@ -419,7 +421,7 @@ fn Game.go_on(edit self) {
 fn Game.go_to(edit self, level: Int, direction: Direction = :forward) {
   proved require @notice is none, -1 <= level <= @rounds.size
 
-  @level = levels.first_open(level, direction, @smallest)
+  @level = levels.first_open(level, direction, @row_end)
   @selected = bread.fewest_parts
 }
 
@@ -427,14 +429,14 @@ fn Game.go_to(edit self, level: Int, direction: Direction = :forward) {
 fn Game.select(edit self, parts: Int) {
   proved require @notice is none
 
-  if bread.fewest_parts <= parts <= @smallest { @selected = parts }
+  if bread.fewest_parts <= parts <= @row_end { @selected = parts }
 }
 
 // Each digit picks a size at once, so 2 picks 1/2, and a 4 straight after it picks 1/24.
 fn Game.type_digit(edit self, tens: Tens?, digit: Digit, now: Duration) {
   proved require @notice is none
 
-  if tens is some(first) and first.is_waiting(now) and first.digit * 10 + digit <= @smallest {
+  if tens is some(first) and first.is_waiting(now) and first.digit * 10 + digit <= @row_end {
     @selected = first.digit * 10 + digit
     return
   }
@@ -474,7 +476,7 @@ fn Game.take_back(edit self, last_notice: Notice?) {
 fn Game.ask_for_hint(edit self) {
   proved require @notice is none
 
-  advice = @rounds[@level].ask_for_hint(@smallest)
+  advice = @rounds[@level].ask_for_hint(@row_end)
   if advice is :give(piece) | :take_back(piece) { @select(piece) }
   @notice = :hinted(advice)
 }

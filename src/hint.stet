@@ -1,5 +1,5 @@
 // Advice from the pieces that are already cut.
-import ./bread { Piece, all_differ, specks, weight }
+import ./bread { Piece, RowEnd, all_differ, specks, weight }
 import ./puzzle { Puzzle, wins }
 import ./search
 import ./share { Share }
@@ -11,31 +11,31 @@ pub spec fn can_win(puzzle: Puzzle, cut: [Piece]) -> Bool {
   any more: List<Piece> { wins(cut + more, puzzle.portion, puzzle.greedy.size) }
 }
 
-// The same, for a player whose row ends at `smallest`. Beyond that, they have only the pieces that
+// The same, for a player whose row ends at `row_end`. Beyond that, they have only the pieces that
 // are in their share already.
-pub spec fn can_finish(share: Share, cut: [Piece], smallest: Piece) -> Bool {
+pub spec fn can_finish(share: Share, cut: [Piece], row_end: RowEnd) -> Bool {
   any more: List<Piece> {
     share.wins_with(cut + more)
-      and every piece in more { piece <= smallest or share.pieces.has(piece) }
+      and every piece in more { piece <= row_end or share.pieces.has(piece) }
   }
 }
 
 // Whether `piece` is the one that spoiled the share: a win keeps all the pieces before it, and none
 // keeps it as well.
-pub spec fn is_to_blame(share: Share, piece: Piece, smallest: Piece) -> Bool {
+pub spec fn is_to_blame(share: Share, piece: Piece, row_end: RowEnd) -> Bool {
   any at in 0..share.pieces.size {
     share.pieces[at] == piece
-      and can_finish(share, share.pieces[..at], smallest)
-      and not can_finish(share, share.pieces[..at + 1], smallest)
+      and can_finish(share, share.pieces[..at], row_end)
+      and not can_finish(share, share.pieces[..at + 1], row_end)
   }
 }
 
-// Whether this is good advice for this share, when the row ends at `smallest`.
-pub spec fn is_sound(advice: Hint, share: Share, smallest: Piece) -> Bool {
+// Whether this is good advice for this share, when the row ends at `row_end`.
+pub spec fn is_sound(advice: Hint, share: Share, row_end: RowEnd) -> Bool {
   match advice {
-    :give(piece) => piece <= smallest and can_finish(share, share.pieces + [piece], smallest)
+    :give(piece) => piece <= row_end and can_finish(share, share.pieces + [piece], row_end)
     :take_back(piece) =>
-      not can_finish(share, share.pieces, smallest) and is_to_blame(share, piece, smallest)
+      not can_finish(share, share.pieces, row_end) and is_to_blame(share, piece, row_end)
     :already_won => share.wins_with(share.pieces)
   }
 }
@@ -94,20 +94,20 @@ proof fn begins_win(puzzle: Puzzle, cut: [Piece], more: [Piece]) {
   claim can_win(puzzle, cut)
 }
 
-pub fn advise(share: Share, smallest: Piece) -> Hint {
-  proved require share.puzzle.is_open(smallest)
+pub fn advise(share: Share, row_end: RowEnd) -> Hint {
+  proved require share.puzzle.is_open(row_end)
   claim (result is :already_won) == share.wins_with(share.pieces)
-  claim is_sound(result, share, smallest)
+  claim is_sound(result, share, row_end)
   claim makes_sense(result, share.puzzle)
 
   // A child who does as they're told is never refused.
-  claim if result is :give(piece) { piece <= smallest and share.refusal(piece) is none }
+  claim if result is :give(piece) { piece <= row_end and share.refusal(piece) is none }
 
   // A hint always comes. The search recurses once for each size, so the stack is no worry.
   claim terminates
   claim never panics except ["deep recursion"]
 
-  barred = bread.sizes_beyond(smallest).filter(piece => not share.pieces.has(piece))
+  barred = bread.sizes_beyond(row_end).filter(piece => not share.pieces.has(piece))
   if rest_of_win(share.puzzle, share.pieces, barred) is some(more) {
     next = more.first() else return :already_won
 
@@ -119,7 +119,7 @@ pub fn advise(share: Share, smallest: Piece) -> Hint {
 
   // Blame the first piece that spoiled the share, since the ones before it can all stay.
   for at, piece in share.pieces {
-    invariant can_finish(share, share.pieces[..at], smallest)
+    invariant can_finish(share, share.pieces[..at], row_end)
 
     if rest_of_win(share.puzzle, share.pieces[..at + 1], barred) is none {
       return :take_back(piece)

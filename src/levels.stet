@@ -1,5 +1,5 @@
 // The puzzles, in the order that they're played.
-import ./bread { Smallest }
+import ./bread { RowEnd, least_playable_row_end }
 import ./puzzle { Puzzle }
 
 pub data Level { place: Text, crew: Text, puzzle: Puzzle }
@@ -45,23 +45,23 @@ pub type Direction = forward | backward
 
 // Returns `from` if it's open, or else the nearest level in that direction that is. The first level
 // follows the last.
-pub fn first_open(from: Int, direction: Direction, smallest: Smallest) -> Size {
-  proved require -1 <= from <= all.size
-  claim result < all.size and all[result].puzzle.is_open(smallest)
-  claim if 0 <= from < all.size and all[from].puzzle.is_open(smallest) { result == from }
+pub fn first_open(from: Int, direction: Direction, row_end: RowEnd) -> Size {
+  proved require -1 <= from <= all.size, row_end >= least_playable_row_end
+  claim result < all.size and all[result].puzzle.is_open(row_end)
+  claim if 0 <= from < all.size and all[from].puzzle.is_open(row_end) { result == from }
   claim never panics
 
-  // The first level is open with any row, so the search never gets past it.
-  prove all[0].puzzle.is_open(smallest)
+  // The first level is open with any playable row, so the search never gets past it.
+  prove all[0].puzzle.is_open(row_end)
   spec steps_to_first = (if direction is :forward { -from } else { from }).floor_mod(all.size)
   for steps in 0..all.size {
     invariant steps <= steps_to_first
 
     at = (if direction is :forward { from + steps } else { from - steps }).floor_mod(all.size)
-    if all[at].puzzle.is_open(smallest) { return at }
+    if all[at].puzzle.is_open(row_end) { return at }
   }
 
-  panic("the first level is open with any row")
+  panic("the first level is open with any playable row")
 }
 
 fn level(place: Str, loaves: Int, workers: Int, crew: Str) -> Level {

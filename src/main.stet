@@ -7,7 +7,7 @@ import screen_io { ScreenIo }
 import terminal
 import extra/term_ui as ui
 import ./archive { Desk, DeskState, OnDisk }
-import ./bread { Smallest }
+import ./bread { RowEnd, least_playable_row_end }
 import ./game { Game }
 import ./saving { Records }
 import ./scribe { Name }
@@ -16,10 +16,13 @@ import ./view
 // A record is written only by the function that first checks what it would replace.
 claim never uses files except [files.read, archive.lock, archive.write]
 
+type SmallestOption = Int
+  where least_playable_row_end <= it <= bread.most_parts, "has to be a whole number from 10 to 24"
+
 // Share bread among Egyptian workers, in fewer pieces than the greedy method.
 data Options {
-  name: Name?,              // the scribe who is playing, or else Guest
-  smallest: Smallest = 24,  // end the row of sizes at 1/N, where N is from 10 to 24
+  name: Name?,                    // the scribe who is playing, or else Guest
+  smallest: SmallestOption = 24,  // end the row of sizes at 1/N, where N is from 10 to 24
 }
 
 Options is cli.Cli { name as "NAME", smallest as "--smallest N" }
@@ -47,7 +50,9 @@ fn main() -> u8 {
   }
 }
 
-fn play(name: Name, smallest: Smallest) -> u8 {
+fn play(name: Name, row_end: RowEnd) -> u8 {
+  proved require row_end >= least_playable_row_end
+
   var game = archive.open(name) catch refusal {
     return match refusal {
       :already_playing => io.report(1, "loaves: {name} is already playing in another window")
@@ -56,7 +61,7 @@ fn play(name: Name, smallest: Smallest) -> u8 {
     }
   }
 
-  game.set_smallest(smallest)
+  game.set_row_end(row_end)
   ending = run_on_screen(edit game) catch e {
     return io.report(1, "loaves: can't use the terminal: {e}")
   }

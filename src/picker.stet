@@ -1,16 +1,16 @@
 // The row of sizes to choose from, each written as a 1 over its denominator.
 import extra/tui { Frame, Style }
-import ./bread { Piece, Smallest, fewest_parts }
+import ./bread { Piece, RowEnd, fewest_parts }
 import ./colors
 import ./share { Share }
 
 pub const height = 2
 
-pub fn draw(edit frame: Frame, share: Share, selected: Piece, smallest: Smallest) {
-  count = smallest - fewest_parts + 1
+pub fn draw(edit frame: Frame, share: Share, selected: Piece, row_end: RowEnd) {
+  count = row_end - fewest_parts + 1
   step = frame.columns / count
   left = (frame.columns - step * count) / 2
-  for piece in fewest_parts..=smallest {
+  for piece in fewest_parts..=row_end {
     refusal = share.refusal(piece)
     is_used = refusal is some(:already_used)
     style = Style {

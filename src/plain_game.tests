@@ -23,7 +23,7 @@ pub type Page = rules | puzzle | finale | question | map
 pub type Model {
   pub readonly page: Page = :puzzle,
   page_before_question: Page = :puzzle,
-  smallest: Int = 24,
+  row_end: Int = 24,
   pub readonly selected: Int = 2,
   pub readonly has_quit: Bool = false,
   pub is_window_small: Bool = false,
@@ -64,16 +64,16 @@ pub fn Model.delete_record(edit self) {
 }
 
 // The game ends, however that may be, and starts again.
-pub fn Model.restart(edit self, smallest: Int) {
+pub fn Model.restart(edit self, row_end: Int) {
   Record { progress, level, has_seen_finale } = @on_record()
   (record, is_saving_failing) = (@record, @is_saving_failing)
   self = Model { page: :rules, progress, level, has_seen_finale, record, is_saving_failing }
-  @smallest = smallest
+  @row_end = row_end
   if not @is_open(@level) { @move_on(1) }
 }
 
 fn Model.wins_in_row(self, level: Int) -> List<List<Int>> {
-  answers[level].wins.filter(win => win.all(size => size <= @smallest))
+  answers[level].wins.filter(win => win.all(size => size <= @row_end))
 }
 
 fn Model.is_open(self, level: Int) -> Bool { not @wins_in_row(level).is_empty() }
@@ -133,7 +133,7 @@ fn Model.answer(edit self, key: Char, suggested: Int) {
   blamed = @blamed.take()
   match key {
     '←' => @selected = max(@selected - 1, 2)
-    '→' => @selected = min(@selected + 1, @smallest)
+    '→' => @selected = min(@selected + 1, @row_end)
     '\r' | ' ' => @hand_out()
     'u' | '⌫' => @take_back(blamed else @selected)
     'r' => @progress[@level].pieces = []
@@ -171,7 +171,7 @@ fn Model.type_digit(edit self, earlier: Str, digit: Str) {
 
 fn Model.size_named(self, number: Str) -> Int? {
   size = try number.to_int()
-  if 2 <= size <= @smallest { size } else { none }
+  if 2 <= size <= @row_end { size } else { none }
 }
 
 fn Model.hand_out(edit self) {
@@ -194,7 +194,7 @@ fn Model.take_back(edit self, wanted: Int) {
   }
 
   gone = if pieces.has(wanted) { wanted } else { pieces[pieces.size - 1] }
-  if gone <= @smallest { @selected = gone }
+  if gone <= @row_end { @selected = gone }
   @progress[@level].pieces = pieces.filter(size => size != gone)
   @notice = "You took back 1/{gone}."
 }
@@ -211,7 +211,7 @@ fn Model.hint(edit self, suggested: Int) {
     var good = 0
     while @can_win(pieces[..good + 1]) { good += 1 }
     @blamed = pieces[good]
-    if pieces[good] <= @smallest { @selected = pieces[good] }
+    if pieces[good] <= @row_end { @selected = pieces[good] }
     @notice = "Hint: to win, a piece must go back. Press Backspace to take back 1/{pieces[good]}."
   }
 
@@ -220,7 +220,7 @@ fn Model.hint(edit self, suggested: Int) {
 
 fn Model.can_win(self, pieces: [Int]) -> Bool {
   answers[@level].wins
-    .filter(win => win.all(size => size <= @smallest or @pieces().has(size)))
+    .filter(win => win.all(size => size <= @row_end or @pieces().has(size)))
     .any(win => pieces.all(size => win.has(size)))
 }
 
@@ -285,8 +285,8 @@ pub fn Model.sentences(self) -> List<Text> {
 
   rows.push(@notice)
   (top, bottom) = @left_after(@pieces())
-  if @notice.contains("too big") and top > 0 and top * @smallest < bottom {
-    rows.push("The sizes stop at 1/{@smallest}.")
+  if @notice.contains("too big") and top > 0 and top * @row_end < bottom {
+    rows.push("The sizes stop at 1/{@row_end}.")
   }
 
   rows
@@ -315,10 +315,10 @@ pub fn Model.tablets(self) -> List<Text> {
   rows.map(row => row.join(" "))
 }
 
-fn Model.sizes(self) -> Text { List.filled_by(@smallest - 1, at => "{at + 2}").join(" ") }
+fn Model.sizes(self) -> Text { List.filled_by(@row_end - 1, at => "{at + 2}").join(" ") }
 
 fn Model.ticks(self) -> Text {
-  List.filled_by(@smallest - 1, at => if @pieces().has(at + 2) { "✓" } else { "1" }).join(" ")
+  List.filled_by(@row_end - 1, at => if @pieces().has(at + 2) { "✓" } else { "1" }).join(" ")
 }
 
 fn Model.header(self) -> Text {

@@ -2,7 +2,6 @@
 // the arrows, ⎋ is Escape and ⌫ is Backspace. Anything else is sent as it is.
 import extra/term_ui as ui
 import extra/tui { Frame }
-import ./bread
 import ./game { Game }
 import ./plain_game { Model }
 import ./record { Record }
@@ -41,6 +40,9 @@ fn sent_for(key: Char) -> Text {
 
 // A key of each kind that the plain model knows.
 pub const every_key: List<Text> = "←→↑↓⎋\r urhnpm?qy/0123456789".char_list().map(key => "{key}")
+
+// What --smallest accepts.
+pub type SmallestOption = Int where 10 <= it <= 24
 
 pub data Player { game: Game, session: ui.Session }
 
@@ -138,13 +140,13 @@ pub fn Pair.with_unsaved_win() -> Pair {
   pair
 }
 
-pub fn Pair.with_row_end(smallest: bread.Smallest) -> Pair { Pair.back_after("", smallest) }
+pub fn Pair.with_row_end(row_end: SmallestOption) -> Pair { Pair.back_after("", row_end) }
 
 // Types with the whole row, and comes back with a shorter one.
-pub fn Pair.back_after(typed: Str, smallest: bread.Smallest) -> Pair {
+pub fn Pair.back_after(typed: Str, row_end: SmallestOption) -> Pair {
   var pair = Pair {}
   pair.press(typed)
-  pair.restart(smallest)
+  pair.restart(row_end)
   pair
 }
 
@@ -180,14 +182,14 @@ pub fn Pair.delete_record(edit self) {
 }
 
 // Drops the game, whether or not it has quit, and starts again from what was saved.
-pub fn Pair.restart(edit self, smallest: bread.Smallest = 24) {
+pub fn Pair.restart(edit self, row_end: SmallestOption = 24) {
   @player = Player.on_welcome_page((76, 20))
   if Records.kept is some(saved) {
     @player.game = Game.restore(@player.game.name, saved) else panic("its own record was refused")
   }
 
-  @player.game.set_smallest(smallest)
-  @model.restart(smallest)
+  @player.game.set_row_end(row_end)
+  @model.restart(row_end)
   expect_agreement(@player.frame(), @model)
   @press("\r")
 }

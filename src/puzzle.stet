@@ -1,5 +1,5 @@
 // A puzzle, and what it takes to win one.
-import ./bread { Piece, all_differ, fewest_parts, loaf, most_parts, weight }
+import ./bread { Piece, RowEnd, all_differ, fewest_parts, loaf, most_parts, weight }
 import ./greedy { is_greedy }
 import ./search
 
@@ -11,14 +11,14 @@ pub type Puzzle {
   // The denominators of the greedy answer.
   pub readonly greedy: List<Int>,
   // It can be won just when the row of sizes goes at least this far.
-  pub readonly smallest_needed: Piece,
+  pub readonly row_end_needed: RowEnd,
   solution: List<Piece>,
 }
   claim 0 < @loaves < @workers, @portion * @workers == @loaves * loaf
   claim is_greedy(@greedy, @loaves, @workers)
   // There's no such thing as a puzzle that can't be won.
   claim wins(@solution, @portion, @greedy.size)
-  claim every piece in @solution { piece <= @smallest_needed }
+  claim every piece in @solution { piece <= @row_end_needed }
 
 // The rule of the game: different pieces, which make the exact portion, and fewer than greedy's.
 pub spec fn wins(pieces: [Piece], portion: Int, greedy_count: Int) -> Bool {
@@ -34,7 +34,7 @@ pub fn Puzzle.of(loaves: Int, workers: Int) -> Puzzle? {
   claim if result is some(puzzle) {
     every pieces: List<Piece> {
       if wins(pieces, puzzle.portion, puzzle.greedy.size) {
-        pieces.any(piece => piece >= puzzle.smallest_needed)
+        pieces.any(piece => piece >= puzzle.row_end_needed)
       }
     }
   }
@@ -43,32 +43,25 @@ pub fn Puzzle.of(loaves: Int, workers: Int) -> Puzzle? {
   if loaves * loaf % workers != 0 { return none }
   portion = loaves * loaf / workers
   to_beat = greedy.split(loaves, workers)
-  for smallest in fewest_parts..=most_parts {
-    if search.fill(portion, to_beat.size - 1, bread.sizes_beyond(smallest)) is some(solution) {
-      return Puzzle {
-        loaves,
-        workers,
-        portion,
-        greedy: to_beat,
-        smallest_needed: smallest,
-        solution,
-      }
+  for row_end in fewest_parts..=most_parts {
+    if search.fill(portion, to_beat.size - 1, bread.sizes_beyond(row_end)) is some(solution) {
+      return Puzzle { loaves, workers, portion, greedy: to_beat, row_end_needed: row_end, solution }
     }
   }
 
   none
 }
 
-// Whether the player may have this puzzle, when the row of sizes ends at `smallest`.
-pub fn Puzzle.is_open(self, smallest: Piece) -> Bool {
+// Whether the player may have this puzzle, when the row of sizes ends at `row_end`.
+pub fn Puzzle.is_open(self, row_end: RowEnd) -> Bool {
   // Nobody is given a puzzle that their sizes can't win.
   claim if result {
     any pieces: List<Piece> {
-      wins(pieces, @portion, @greedy.size) and every piece in pieces { piece <= smallest }
+      wins(pieces, @portion, @greedy.size) and every piece in pieces { piece <= row_end }
     }
   }
 
-  @smallest_needed <= smallest
+  @row_end_needed <= row_end
 }
 
 test "nine loaves for twenty workers is a puzzle" {
@@ -77,7 +70,7 @@ test "nine loaves for twenty workers is a puzzle" {
 }
 
 test "where there are two ways to win, a puzzle needs only the shorter row" {
-  expect Puzzle.of(32, 35)?.smallest_needed == 14  // 1/2 + 1/5, and 1/6 + 1/21 or 1/7 + 1/14
+  expect Puzzle.of(32, 35)?.row_end_needed == 14  // 1/2 + 1/5, and 1/6 + 1/21 or 1/7 + 1/14
 }
 
 test "a tie with the greedy method isn't enough" {

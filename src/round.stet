@@ -1,5 +1,5 @@
 // One level's progress. It's kept while the player visits other levels.
-import ./bread { Piece, all_differ, weight }
+import ./bread { Piece, RowEnd, all_differ, weight }
 import ./hint { Hint }
 import ./puzzle { Puzzle, wins }
 import ./share { Share }
@@ -124,12 +124,12 @@ pub fn Round.take_back(edit self, piece: Piece) {
 pub fn Round.start_over(edit self) { @share = Share.new(@share.puzzle) }
 
 // Each new hint costs a star, but a win always earns one.
-pub fn Round.ask_for_hint(edit self, smallest: Piece) -> Hint {
-  proved require @share.puzzle.is_open(smallest)
-  claim result == hint.advise(@share, smallest) and @share == old @share
+pub fn Round.ask_for_hint(edit self, row_end: RowEnd) -> Hint {
+  proved require @share.puzzle.is_open(row_end)
+  claim result == hint.advise(@share, row_end) and @share == old @share
   claim is_charged_for(result, old self, self)
 
-  advice = hint.advise(@share, smallest)
+  advice = hint.advise(@share, row_end)
   if not @hints_given.has(advice) {
     @hints_given.push(advice)
     @stars_on_offer = max(@stars_on_offer - 1, 1)

@@ -1,7 +1,7 @@
 // Playing with a row of sizes that ends early, as --smallest makes it.
 import ./bread
 import ./levels
-import ./player { FakeRecords, Pair, Player, loaves_in, rows_of, tablets_in }
+import ./player { FakeRecords, Pair, Player, SmallestOption, loaves_in, rows_of, tablets_in }
 import ./saving { Records }
 
 with Records = FakeRecords {}
@@ -13,14 +13,14 @@ type Cut = List<bread.Piece> where it.size <= 5
 // Choosing a size
 
 test "the right arrow stops at the end of any row" {
-  smallest = each(10..=24)
-  var pair = Pair.with_row_end(smallest)
-  pair.press("→".repeat(smallest))
-  expect pair.player.game.selected == smallest
+  row_end = each(10..=24)
+  var pair = Pair.with_row_end(row_end)
+  pair.press("→".repeat(row_end))
+  expect pair.player.game.selected == row_end
 }
 
 test "two digits join only if they make a size in the row" {
-  (smallest, typed, size) = each(
+  (row_end, typed, size) = each(
     (12, "12", 12),
     (12, "13", 3),
     (12, "20", 2),
@@ -32,7 +32,7 @@ test "two digits join only if they make a size in the row" {
     (20, "21", 10),
     (23, "24", 4),
   )
-  var pair = Pair.with_row_end(smallest)
+  var pair = Pair.with_row_end(row_end)
   pair.press(typed)
   expect pair.player.game.selected == size
 }
@@ -49,11 +49,11 @@ test "with fifteenths in the smallest window, 1 and 5 join, but 1 and 6 don't" {
 // Refusals at the row's end
 
 test "typing the greedy method's crumb says where the sizes stop" {
-  (smallest, refusal) = each((24, "1/18 is too big by 1/20."), (12, "1/8 is too big by 43/360."))
-  var pair = Pair.with_row_end(smallest)
+  (row_end, refusal) = each((24, "1/18 is too big by 1/20."), (12, "1/8 is too big by 43/360."))
+  var pair = Pair.with_row_end(row_end)
   pair.press("3\r9\r180\r")
   expect pair.player.game.share().pieces == [3, 9] and pair.shows("short by 1/180 of")
-  expect pair.shows(refusal) and pair.shows("The sizes stop at 1/{smallest}.")
+  expect pair.shows(refusal) and pair.shows("The sizes stop at 1/{row_end}.")
 }
 
 test "other refusals don't say where the sizes stop" {
@@ -113,12 +113,12 @@ test "a scribe who left off in a closed puzzle starts in the next open one, and 
   pair.press("{"n".repeat(left_at)}h")
   pair.win()
   before = pair.player.game.rounds
-  pair.restart(smallest: 12)
+  pair.restart(row_end: 12)
   expect pair.player.game.level == starts_at and pair.player.game.stars() == 2
   pair.restart()
   expect pair.player.game.level == left_at
 
-  pair.restart(smallest: 12)
+  pair.restart(row_end: 12)
   pair.press("nm")
   pair.restart()
   expect pair.player.game.level == starts_at + 1 and pair.player.game.rounds == before
@@ -172,14 +172,14 @@ test "any shorter row says when it's finished, beside any notice, but only of a 
 test "smaller pieces aren't promised to open more once all 24 are solved" {
   var pair = Pair {}
   pair.win_every_open_puzzle()
-  pair.restart(smallest: 12)
+  pair.restart(row_end: 12)
   expect pair.shows("Press N to go on") and not pair.shows(all_solved)
 }
 
 // Hints, and pieces from beyond the row
 
 test "a piece from beyond the row can be taken back, but not handed out again" {
-  var pair = Pair.back_after("5\r17\r", smallest: 12)
+  var pair = Pair.back_after("5\r17\r", row_end: 12)
   expect pair.player.game.share().pieces == [5, 17]
   pair.press("9u\r")
   expect pair.player.game.share().pieces == [5, 9]
@@ -187,14 +187,14 @@ test "a piece from beyond the row can be taken back, but not handed out again" {
 
 test "Backspace follows a hint about a piece beyond the row, while that hint shows" {
   (typed, kept) = each(("hu", 5), ("5hu", 5), ("h/u", 5), ("h→u", 17))
-  var pair = Pair.back_after("17\r5\r", smallest: 12)
+  var pair = Pair.back_after("17\r5\r", row_end: 12)
   pair.press(typed)
   expect pair.player.game.share().pieces == [kept]
 }
 
 test "a hint never suggests a size beyond the row, but builds on one that's cut" {
   // 31/72 is 1/3 + 1/18 + 1/24 or 1/4 + 1/8 + 1/18.
-  var pair = Pair.back_after("ppppp3\r24\r", smallest: 18)
+  var pair = Pair.back_after("ppppp3\r24\r", row_end: 18)
   pair.press("h\r")
   expect pair.player.game.share().pieces == [3, 24, 18] and pair.player.game.stars() == 2
   pair.press("uuh")
@@ -216,13 +216,13 @@ test "every open puzzle can be won by its hints, with any row" {
 test "doing as the hints say wins, whatever was cut with a longer row" (
   level: u8,
   cut: Cut,
-  row_end: bread.Smallest,
+  option: SmallestOption,
 ) {
   set_time_limit(120s)
   (row, column) = (level / 6 % 4, level % 6)
   typed = "m{"↓".repeat(row)}{"→".repeat(column)}\r{cut.map(size => "{size}\r").join("")}"
   puzzle = levels.all[row * 6 + column].puzzle
-  var pair = Pair.back_after(typed, smallest: max(row_end, puzzle.smallest_needed))
+  var pair = Pair.back_after(typed, row_end: max(option, puzzle.row_end_needed))
   for _ in 0..cut.size + puzzle.greedy.size { pair.obey_hint() }
   expect pair.player.game.share().standing() is :won
 }

@@ -42,7 +42,7 @@ test "Q tries to save again, even while its question shows" {
 test "Q writes nothing when there's nothing to put right" {
   var pair = Pair {}
   pair.press(each("", "4\r5\r", "p"))
-  if each(true, false) { pair.restart(smallest: 12) }  // This moves on from puzzle 24.
+  if each(true, false) { pair.restart(row_end: 12) }  // This moves on from puzzle 24.
   saves = Records.save.calls.size
   pair.press("q")
   expect pair.model.has_quit and Records.save.calls.size == saves

@@ -64,12 +64,12 @@ pub fn Share.take_back(edit self, piece: Piece) {
   @gap += specks(piece)
 }
 
-pub fn Share.is_short_by_less_than(self, smallest: Piece) -> Bool {
-  // That's just when bread is left over, but every size in the row is too big for it.
+pub fn Share.is_short_by_less_than(self, piece: Piece) -> Bool {
+  // That's just when bread is left over, but this piece and all bigger ones are too big for it.
   spec missing = @puzzle.portion - weight(@pieces)
-  claim result == (missing > 0 and missing * smallest < bread.loaf)
+  claim result == (missing > 0 and missing * piece < bread.loaf)
 
-  0 < @gap < specks(smallest)
+  0 < @gap < specks(piece)
 }
 
 pub spec fn Share.wins_with(self, pieces: [Piece]) -> Bool {

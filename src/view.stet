@@ -107,7 +107,7 @@ fn board(game: Game, rows: Int) {
       notice_lines(game)
       ui.canvas(
         height: :fixed(picker.height),
-        (edit frame) => picker.draw(edit frame, share, game.selected, game.smallest),
+        (edit frame) => picker.draw(edit frame, share, game.selected, game.row_end),
       )
     })
   })
@@ -130,7 +130,7 @@ fn map_page(game: Game, cursor: Int) {
     ui.canvas((edit frame) => map.draw(edit frame, game, cursor))
   })
 
-  why_closed = "needs a piece smaller than 1/{game.smallest}"
+  why_closed = "needs a piece smaller than 1/{game.row_end}"
   key_line([
     ("←↑↓→", "move"),
     if game.is_open(cursor) { ("Enter or Space", "go there") } else { ("×", why_closed) },
@@ -208,8 +208,8 @@ fn notice_lines(game: Game) {
   ui.label(words.notice(notice), style: Style { color })
 
   // A long fraction would leave no room for this in the same row.
-  if notice is :refused(_, :too_big(_)) and game.share().is_short_by_less_than(game.smallest) {
-    ui.label(words.row_end(game.smallest), style: Style { color })
+  if notice is :refused(_, :too_big(_)) and game.share().is_short_by_less_than(game.row_end) {
+    ui.label(words.sizes_stop(game.row_end), style: Style { color })
   }
 }
 

@@ -1,5 +1,5 @@
 // What the game says to the player.
-import ./bread { Smallest, fraction_text, spells, weight }
+import ./bread { RowEnd, fraction_text, spells, weight }
 import ./game { Notice }
 import ./levels { Level }
 import ./round { Round, Stars, most_stars }
@@ -81,4 +81,4 @@ pub fn notice(about: Notice) -> Text {
   }
 }
 
-pub fn row_end(smallest: Smallest) -> Text { "The sizes stop at 1/{smallest}." }
+pub fn sizes_stop(row_end: RowEnd) -> Text { "The sizes stop at 1/{row_end}." }
