@@ -61,20 +61,25 @@ pub fn open(name: Name) -> Game {
     is_locked = false
   }
 
-  // A record may turn up later, as when a disk is plugged in, so `write` looks again.
-  var game = Game.new(name)
-  if find_record(name) is some(path) {
-    found = load(name, path) catch io.Error(reason) { fail Refusal.unreadable(reason) }
-    game = found else game
+  var game = match load_at_start(name) {
+    some(saved) => Game.restore(name, saved) else panic("`load` has checked the record")
+    none => Game.new(name)
   }
 
   if not is_locked { game.note_save(has_worked: false) }
   game
 }
 
-// Returns where the record would be, or none if the game's folder can't be found.
-fn find_record(name: Name) -> Path? {
-  (if io.stat(folder())?.kind == :folder { file_of(name, "json") } else { none }) catch _ { none }
+// With no folder, the game starts afresh. A record may turn up later, as when a disk is plugged in,
+// so `write` looks again.
+fn load_at_start(name: Name) -> Record? {
+  path = file_of(name, "json") catch _ { return none }
+  if not has_folder() { return none }
+  load(path) catch io.Error(reason) { fail Refusal.unreadable(reason) }
+}
+
+fn has_folder() -> Bool {
+  (io.stat(folder())?.kind == :folder) catch _ { false }
 }
 
 pub data OnDisk {}
@@ -84,25 +89,30 @@ pub OnDisk is Records {
     claim if result is :saved { write(name, saved) returned _ }
 
     write(name, saved) catch e {
-      is_way_missing = e is io.Error(io.Error { reason: :missing, .. })
-      return if is_out_of_reach(name, is_way_missing) { :out_of_reach } else { :failed }
+      if not can_look_for_record(name) { return :out_of_reach }
+      if e is io.Error(failure) and is_from_dead_link(failure) { return :out_of_reach }
+      return :failed
     }
 
     :saved
   }
 
   fn look(self, name: Name) -> Records.look {
-    found = load(name, file_of(name, "json")) catch _ { none }
-    if found is some(game) { :found(game.record()) } else { :not_found }
+    found = load(file_of(name, "json")) catch _ { return :unusable }
+    if found is some(saved) { :usable(saved) } else { :unusable }
   }
 }
 
-// A folder that was deleted looks just like one behind a link to a disk that's away. But only the
-// second makes a save fail because something on the way is missing.
-fn is_out_of_reach(name: Name, is_way_missing: Bool) -> Bool {
-  _ = io.stat_no_follow(file_of(name, "json")) catch _ { return true }
-  is_way_missing and find_record(name) is none
+// Whether the system will say if the record exists, which it does even when the folder is missing.
+// It won't if no variable names a folder, if that can't be looked into, or if a file is in its way.
+fn can_look_for_record(name: Name) -> Bool {
+  _ = io.stat_no_follow(file_of(name, "json")) catch _ { return false }
+  true
 }
+
+// A folder behind a link to a disk that's away looks just like one that was deleted. But a save
+// makes a deleted folder again, so only the link makes it fail because something is missing.
+fn is_from_dead_link(failure: io.Error) -> Bool { failure.reason is :missing and not has_folder() }
 
 // A window that was without the lock for a while may find another window's progress in the record,
 // so this looks before it writes. Pieces cost nothing, so those are simply replaced.
@@ -114,12 +124,12 @@ fn write(name: Name, now: Record) {
       and last file_of(name, _) returned own
       and path == own
       and json.spells(contents, now)
-      and last load(name, path) returned found
+      and last load(path) returned found
       and if found is some(was) {
-        every at, played in was.rounds {
+        every at, played in was.puzzles {
           at < now.puzzles.size
             and now.puzzles[at].stars >= played.stars
-            and every advice in played.progress().hints { now.puzzles[at].hints.has(advice) }
+            and every advice in played.hints { now.puzzles[at].hints.has(advice) }
         }
       }
   }
@@ -128,9 +138,7 @@ fn write(name: Name, now: Record) {
 
   lock(name)
   path = file_of(name, "json")
-  if load(name, path) is some(was) and not now.keeps_stars_and_hints_of(was.record()) {
-    fail WouldLoseProgress {}
-  }
+  if load(path) is some(was) and not now.keeps_stars_and_hints_of(was) { fail WouldLoseProgress {} }
 
   io.save(path, json.encode(now))
 }
@@ -147,12 +155,16 @@ fn lock(name: Name) {
   Desk.hold(file, stat)
 }
 
-fn load(name: Name, path: Path) -> Game? {
+// Returns none if there's no record, and fails if there's one that's damaged or can't be read.
+fn load(path: Path) -> Record? {
+  claim if succeeds and result is some(saved) { saved.is_fair() }
+
   found = try io.stat_no_follow(path)
 
   // A link could lead to another scribe's record, or out of the folder.
   if found.kind is :link { fail io.error(path, :link) }
   damaged = Refusal.damaged(path.display())
   saved = json.decode_saved<Record>(io.read(path)) catch json.Error(_) { fail damaged }
-  Game.restore(name, saved) else fail damaged
+  if saved.breaks_rules() { fail damaged }
+  saved
 }

@@ -116,19 +116,9 @@ pub fn Game.new(take name: Name) -> Game {
   Game { name, rounds: levels.all.map(level => Round.new(level.puzzle)) }
 }
 
-// Whether `saved` keeps to the game's rules.
-spec fn is_fair(saved: Record) -> Bool {
-  saved.puzzles.size == levels.all.size
-    and saved.level < saved.puzzles.size
-    and every at, progress in saved.puzzles {
-      round.is_fair(progress, levels.all[at].puzzle)
-        and (progress.stars > 0 or not saved.has_seen_finale)
-    }
-}
-
 // Picks up where the record left off.
 pub fn Game.restore(take name: Name, saved: Record) -> Game? {
-  claim (result is not none) == is_fair(saved)
+  claim (result is not none) == saved.is_fair()
   claim if result is some(game) {
     game.record() == saved
       and game.unsaved_stars() == 0
@@ -137,14 +127,8 @@ pub fn Game.restore(take name: Name, saved: Record) -> Game? {
       and game.notice is none
   }
 
-  Record { puzzles, level, has_seen_finale } = saved
-  if puzzles.size != levels.all.size or level >= puzzles.size { return none }
-  var rounds = List<Round>()
-  for at, progress in puzzles {
-    rounds.push(try Round.restore(levels.all[at].puzzle, progress))
-  }
-
-  if has_seen_finale and not rounds.all(played => played.is_solved()) { return none }
+  rounds = try saved.replay()
+  Record { level, has_seen_finale, .. } = saved
   saved_stars = rounds.sum(played => played.stars)
   Game { name, rounds, level, has_seen_finale, last_saved: saved, saved_stars }
 }
@@ -158,7 +142,7 @@ pub proof fn comes_back(game: Game, name: Name) {
 }
 
 pub fn Game.record(self) -> Record {
-  claim is_fair(result)
+  claim result.is_fair()
 
   puzzles = @rounds.map(played => played.progress())
   Record { puzzles, level: @level, has_seen_finale: @has_seen_finale }

@@ -20,7 +20,7 @@ pub FakeRecords is Records {
   }
 
   fn look(self, _name: scribe.Name) -> Records.look {
-    if @kept is some(saved) { :found(saved) } else { :not_found }
+    if @kept is some(saved) { :usable(saved) } else { :unusable }
   }
 }
 

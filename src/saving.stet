@@ -7,8 +7,8 @@ pub port Records {
   // With `out_of_reach`, the folder itself can't be reached, so the record may well be safe there.
   save(name: Name, saved: Record) keeps within forever -> saved | failed | out_of_reach
 
-  // Reads the record as it is now. A damaged one is `not_found`.
-  look(name: Name) readonly within forever -> found(Record) | not_found
+  // Reads the record as it is now. It's `unusable` if it's gone, damaged or unreadable.
+  look(name: Name) readonly within forever -> usable(Record) | unusable
 }
 
 pub fn act(edit game: Game, action: Action, now: Duration) {
@@ -52,7 +52,7 @@ pub fn ask_to_quit(edit game: Game) -> Bool {
   // I leave only with every star in my record, unless there's no reaching it to find out.
   claim if result and game.stars() > 0 {
     last Records.save(game.name, game.record()) returned :saved
-      or last Records.look(game.name) returned :found(now) and now.has_stars_of(game.record())
+      or last Records.look(game.name) returned :usable(now) and now.has_stars_of(game.record())
       or last Records.save returned :out_of_reach and (old game).unsaved_stars() == 0
   }
 
@@ -60,17 +60,17 @@ pub fn ask_to_quit(edit game: Game) -> Bool {
   claim game.saved_stars == old game.saved_stars
     or game.saved_stars == 0
     or last Records.save(game.name, game.record()) returned :saved
-    or last Records.look(game.name) returned :found(_)
+    or last Records.look(game.name) returned :usable(_)
 
   // Nobody is asked about stars that are saved, and a record that's in order isn't written.
   claim if Records.save returned :saved { result }
-  claim if last Records.look returned :found(now)
+  claim if last Records.look returned :usable(now)
       and now == old game.last_saved
       and now == game.record() {
     result and Records.save never called
   }
 
-  found: Record? = if Records.look(game.name) is :found(saved) { saved } else { none }
+  found: Record? = if Records.look(game.name) is :usable(saved) { saved } else { none }
   if game.is_up_to_date(found) {
     game.note_record(found)
   } else {
