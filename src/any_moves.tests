@@ -33,7 +33,7 @@ test "whatever is played, the screen agrees with the plain model" (
   moves: Moves,
 ) {
   set_time_limit(120s)
-  var pair = Pair {}
+  var pair = Pair.new()
   pair.set_saving_fails(is_failing_at_first)
   pair.press(if start % 24 < 12 { "n".repeat(start % 24) } else { "p".repeat(24 - start % 24) })
   for move in moves {

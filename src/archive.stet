@@ -3,9 +3,8 @@ import io
 import json
 import settings
 import unix { OperatingSystem }
-import ./game { Game }
 import ./record { Record }
-import ./saving { Records }
+import ./saving { Records, Sitting }
 import ./scribe { Name }
 
 pub type Refusal = already_playing | unreadable(io.Error) | damaged(file: Text)
@@ -53,26 +52,22 @@ fn file_of(name: Name, extension: Str) -> Path {
   "{folder()}/scribe-{name.lower_ascii()}.{extension}"
 }
 
-// Returns the scribe's game, which is marked as not saved if there's nowhere to save it.
-pub fn open(name: Name) -> Game {
+// Begins the scribe's sitting. If their lock can't be made, there's nowhere to save it for now.
+pub fn open(name: Name) -> Sitting {
   var is_locked = true
   lock(name) catch e {
     if e is Refusal(refusal) { fail refusal }
     is_locked = false
   }
 
-  var game = match load_at_start(name) {
-    some(saved) => Game.restore(name, saved) else panic("`load` has checked the record")
-    none => Game.new(name)
-  }
-
-  if not is_locked { game.note_save(has_worked: false) }
-  game
+  Sitting.begin(name, load_at_start(name), can_save: is_locked)
 }
 
 // With no folder, the game starts afresh. A record may turn up later, as when a disk is plugged in,
 // so `write` looks again.
 fn load_at_start(name: Name) -> Record? {
+  claim if succeeds and result is some(saved) { saved.is_fair() }
+
   path = file_of(name, "json") catch _ { return none }
   if not has_folder() { return none }
   load(path) catch io.Error(reason) { fail Refusal.unreadable(reason) }

@@ -63,9 +63,11 @@ fn Visit.stars(self) -> Int {
 
 test "a record comes back in any case of its name, and under no other name" {
   save_in_another_window(record_after(win))
-  game = open("AMIRA")
-  expect game.is_saved and game.record() == record_after(win) and game.name == "AMIRA"
-  expect open("Amir").record() == record_after([])
+  sitting = open("AMIRA")
+  expect sitting.is_saved
+    and sitting.game.record() == record_after(win)
+    and sitting.game.name == "AMIRA"
+  expect open("Amir").game.record() == record_after([])
 }
 
 test "XDG_STATE_HOME says where the folder goes" {
@@ -166,16 +168,16 @@ test "with nowhere to save, a new game opens" {
     else => Fs.denied = ["/home/.local", "/home/.local/state/loaves"]
   }
 
-  game = open("Amira")
-  expect game.record() == record_after([]) and not game.is_saved
+  sitting = open("Amira")
+  expect sitting.game.record() == record_after([]) and not sitting.is_saved
   expect write("Amira", record_after(win)) fails _
 }
 
 test "a record opens even if it can't be locked, and is saved once it can be" {
   save_in_another_window(record_after(cut_a_ninth))
   Fs.denied = [amiras_lock]
-  game = open("Amira")
-  expect game.record() == record_after(cut_a_ninth) and not game.is_saved
+  sitting = open("Amira")
+  expect sitting.game.record() == record_after(cut_a_ninth) and not sitting.is_saved
   Fs.denied = []
   write("Amira", record_after(win))
   expect on_disk() == record_after(win)

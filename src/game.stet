@@ -1,4 +1,5 @@
-// The state of the game, and what the player can do to it. This knows nothing about the screen.
+// The state of the game, and what the player can do to it. This knows nothing about the screen,
+// or about when it's saved.
 import ./bread { Piece, RowEnd, least_playable_row_end, weight }
 import ./hint { Hint, is_sound }
 import ./levels { Direction, per_place }
@@ -56,19 +57,11 @@ pub type Game {
   // There's one for each level.
   pub readonly rounds: List<Round>,
   pub readonly page: Page = :welcome,
-  // Whether the question about quitting covers that page.
-  pub readonly is_leaving: Bool = false,
   pub readonly level: Size = 0,
   // Where the row of sizes ends in this sitting.
   pub readonly row_end: RowEnd = bread.most_parts,
   pub readonly selected: Piece = 2,
   pub readonly notice: Notice? = none,
-  // This is false from when a save fails until one works.
-  pub readonly is_saved: Bool = true,
-  // What this sitting last saved, or else the record that it began with, if there was one.
-  pub readonly last_saved: Record? = none,
-  // How many of the stars in that are still in the record, as far as the game knows.
-  pub readonly saved_stars: Int = 0,
   // The last key, if it began a number.
   tens: Tens? = none,
   has_seen_finale: Bool = false,
@@ -90,12 +83,6 @@ pub type Game {
   }
 
   claim if @page is :map(cursor) { cursor < @rounds.size }
-
-  // The game has every star that it last saved.
-  claim if @last_saved is some(left) {
-    left.puzzles.size == @rounds.size
-      and every at, was in left.puzzles { was.stars <= @rounds[at].stars }
-  }
 
   // The finale has to be earned.
   claim if @page is :finale or @has_seen_finale { @rounds.all(played => played.stars > 0) }
@@ -120,17 +107,12 @@ pub fn Game.new(take name: Name) -> Game {
 pub fn Game.restore(take name: Name, saved: Record) -> Game? {
   claim (result is not none) == saved.is_fair()
   claim if result is some(game) {
-    game.record() == saved
-      and game.unsaved_stars() == 0
-      and game.page is :welcome
-      and game.selected == 2
-      and game.notice is none
+    game.record() == saved and game.page is :welcome and game.selected == 2 and game.notice is none
   }
 
   rounds = try saved.replay()
   Record { level, has_seen_finale, .. } = saved
-  saved_stars = rounds.sum(played => played.stars)
-  Game { name, rounds, level, has_seen_finale, last_saved: saved, saved_stars }
+  Game { name, rounds, level, has_seen_finale }
 }
 
 // The game never refuses a record of its own, and every puzzle comes back as it was.
@@ -152,7 +134,7 @@ pub fn Game.record(self) -> Record {
 pub fn Game.set_row_end(edit self, row_end: RowEnd) {
   proved require row_end >= least_playable_row_end
   claim @row_end == row_end and @selected == 2 and @page == old @page
-  claim @rounds == old @rounds and @saved_stars == old @saved_stars
+  claim @rounds == old @rounds
   claim @has_seen_finale == old @has_seen_finale
   claim if (old self).share().puzzle.is_open(row_end) { @record() == (old self).record() }
   claim never panics
@@ -162,57 +144,6 @@ pub fn Game.set_row_end(edit self, row_end: RowEnd) {
   @level = levels.first_open(@level, :forward, row_end)
   @row_end = row_end
 }
-
-pub fn Game.note_save(edit self, has_worked: Bool) {
-  @is_saved = has_worked
-  if has_worked { (@last_saved, @saved_stars) = (@record(), @stars()) }
-}
-
-// A star counts as saved only while it's in the record. `found` is none if that's gone or damaged.
-pub fn Game.note_record(edit self, found: Record?) {
-  claim self == Game { ..old self, saved_stars: @saved_stars }
-  claim if found is none or @last_saved is none { @saved_stars == 0 }
-  claim if found is some(now) and @saved_stars == @stars() and @stars() > 0 {
-    now.has_stars_of(@record())
-  }
-
-  claim if found == @last_saved and found == @record() { @saved_stars == @stars() }
-
-  if @last_saved is some(left) {
-    proof totals_tell(left.puzzles, @rounds)
-  }
-
-  @saved_stars = match (@last_saved, found) {
-    (some(left), some(now)) => left.stars_kept_in(now)
-    else => 0
-  }
-}
-
-// Since no puzzle has lost a star, the totals are equal only if none has gained one.
-proof fn totals_tell(saved: [round.Progress], rounds: [Round]) {
-  require saved.size == rounds.size, every at, was in saved { was.stars <= rounds[at].stars }
-  claim saved.sum(was => was.stars) <= rounds.sum(played => played.stars)
-  claim (saved.sum(was => was.stars) == rounds.sum(played => played.stars))
-    == every at, was in saved { was.stars == rounds[at].stars }
-
-  if saved.size > 0 {
-    totals_tell(saved[..saved.size - 1], rounds[..rounds.size - 1])
-  }
-}
-
-// Whether the record is as the game left it, and the game has nothing to add. One that began with
-// no record has nothing to put right until it's played, even if a record has turned up since.
-pub fn Game.is_up_to_date(self, found: Record?) -> Bool {
-  left = @last_saved else return @record() == Game.new(@name).record()
-  found == left and (@is_saved or @record() == left)
-}
-
-// Whether some stars that had been saved are no longer in the record.
-pub fn Game.has_lost_stars(self) -> Bool {
-  @last_saved is some(left) and @saved_stars < left.puzzles.sum(played => played.stars)
-}
-
-pub fn Game.unsaved_stars(self) -> Int { @stars() - @saved_stars }
 
 pub fn Game.round(self) -> read Round { @rounds[@level] }
 
@@ -232,9 +163,9 @@ pub fn Game.needs_smaller_pieces(self) -> Bool {
 
 // `now` is when the key was pressed, as the time since the program started.
 pub fn Game.act(edit self, action: Action, now: Duration) {
-  spec is_playing = (old @page) is :puzzle and not old @is_leaving
+  spec is_playing = (old @page) is :puzzle
   spec cut = (old self).share().pieces
-  claim if not is_playing and not old @is_leaving { self == Game { ..old self, page: :puzzle } }
+  claim if not is_playing { self == Game { ..old self, page: :puzzle } }
   claim if action is not :give {
     every at, was in old @rounds { @rounds[at].stars == was.stars }
   }
@@ -242,10 +173,6 @@ pub fn Game.act(edit self, action: Action, now: Duration) {
   claim @row_end == old @row_end
   claim if action is not :next_level | :previous_level { @level == old @level }
   claim if action is not :give | :take_back | :start_over | :hint { @rounds == old @rounds }
-
-  // Every action withdraws the question about quitting, and leaves the page that it covered.
-  claim not @is_leaving
-  claim if old @is_leaving { self == Game { ..old self, is_leaving: false } }
 
   claim if is_playing and action is :show_map {
     @page == :map(@level) and @selected == old @selected
@@ -302,11 +229,6 @@ pub fn Game.act(edit self, action: Action, now: Duration) {
   claim terminates
   claim never panics except ["deep recursion"]
 
-  if @is_leaving {
-    @is_leaving = false
-    return
-  }
-
   // A key that closes a page does nothing else, since the player couldn't see the puzzle.
   if @page is not :puzzle {
     @page = :puzzle
@@ -331,11 +253,8 @@ pub fn Game.act(edit self, action: Action, now: Duration) {
   }
 }
 
-// While this is true, keys go to `act_on_map` and not to `act`.
-pub fn Game.is_on_map(self) -> Bool { @page is :map(_) and not @is_leaving }
-
 pub fn Game.act_on_map(edit self, action: MapAction) {
-  claim @rounds == old @rounds and @saved_stars == old @saved_stars and @row_end == old @row_end
+  claim @rounds == old @rounds and @row_end == old @row_end
 
   // The cursor moves one step, and stops at the edges of four rows of six.
   claim if old @page is :map(cursor) {
@@ -375,22 +294,6 @@ pub fn Game.end_number(edit self) {
   claim self == Game { ..old self, tens: none }
 
   @tens = none
-}
-
-// Returns whether to quit now. Q is beside the digits, so a player who has stars that aren't saved
-// is asked instead, however often it comes.
-pub fn Game.ask_to_quit(edit self) -> Bool {
-  claim result == ((old self).stars() == old @saved_stars)
-  claim if not result { @is_leaving }
-  claim @rounds == old @rounds and @level == old @level and @page == old @page
-
-  // No number of Qs loses the stars, since each leaves the player as safe from the next.
-  claim if (old self).unsaved_stars() > 0 { not result and @unsaved_stars() > 0 }
-
-  if @unsaved_stars() == 0 { return true }
-  @is_leaving = true
-  @tens = none
-  false
 }
 
 fn Game.go_on(edit self) {

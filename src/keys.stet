@@ -1,9 +1,14 @@
 // What each key does.
 import extra/tui { Key, Mods }
 import ./game { Action, MapAction }
+import ./saving { Command }
+
+pub fn command_for(key: Key, mods: Mods, is_on_map: Bool) -> Command? {
+  if is_on_map { :on_map(try map_action_for(key, mods)) } else { :play(try action_for(key, mods)) }
+}
 
 // Letters work in either case, since Caps Lock is easy to hit.
-pub fn action_for(key: Key, mods: Mods) -> Action? {
+fn action_for(key: Key, mods: Mods) -> Action? {
   // This is how some terminals send Backspace.
   if key is :char('h') and mods is :ctrl { return :take_back }
   if mods is not :plain { return none }
@@ -24,7 +29,7 @@ pub fn action_for(key: Key, mods: Mods) -> Action? {
   }
 }
 
-pub fn map_action_for(key: Key, mods: Mods) -> MapAction? {
+fn map_action_for(key: Key, mods: Mods) -> MapAction? {
   if mods is not :plain { return none }
 
   match key {

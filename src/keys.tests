@@ -1,6 +1,8 @@
 // What each key does in a puzzle.
 import ./bread
-import ./player { FakeRecords, Pair, Player, game_after, rows_after_pause, rows_of, screen_after }
+import ./player {
+  FakeRecords, Pair, Player, game_after, rows_after_pause, rows_of, screen_after, sitting_after,
+}
 import ./saving { Records }
 
 with Records = FakeRecords {}
@@ -85,7 +87,7 @@ test "waiting before and after a size doesn't change it" {
 
 test "any two digits, with any pause between them, choose what the plain model does" {
   set_time_limit(120s)
-  var pair = Pair {}
+  var pair = Pair.new()
   pair.wait(3s)  // It's the time since the first digit that counts, and not since the start.
   pair.press("{each(0..=9)}")
   pair.wait(each(0s, 1500ms, 1501ms, 24h))
@@ -109,9 +111,9 @@ test "the size that's named is the one that went back" {
 test "R takes back every piece" { expect game_after("5\r6\rr").share().pieces.is_empty() }
 
 test "R clears the puzzle on the screen, and no other" {
-  var pair = Pair {}
+  var pair = Pair.new()
   pair.press("4\rn7\rn8\rprpnn")
-  expect pair.player.game.rounds[..3].map(played => played.share.pieces) == [[4], [], [8]]
+  expect pair.game().rounds[..3].map(played => played.share.pieces) == [[4], [], [8]]
 }
 
 test "one key follows a hint" {
@@ -125,8 +127,8 @@ test "one key follows a hint" {
 test "capitals work as small letters do, and Delete as Backspace does" {
   (key, same_as) =
     each(("U", "u"), ("R", "r"), ("H", "h"), ("N", "n"), ("P", "p"), ("\x1b[3~", "⌫"))
-  expect game_after("5\r6\r{key}") == game_after("5\r6\r{same_as}")
-  expect game_after("5\r6\r{key}") != game_after("5\r6\r")
+  expect sitting_after("5\r6\r{key}") == sitting_after("5\r6\r{same_as}")
+  expect sitting_after("5\r6\r{key}") != sitting_after("5\r6\r")
 }
 
 test "Backspace follows a hint on a terminal that sends it as Ctrl-H" {
@@ -141,13 +143,13 @@ test "a key does the same in each form that terminals send it" {
     ("\x08", "⌫"),
   )
   before = each("5\r6", "5\r6?")
-  expect game_after("{before}{form}") == game_after("{before}{usual}")
-  expect game_after("{before}{form}") != game_after(before)
+  expect sitting_after("{before}{form}") == sitting_after("{before}{usual}")
+  expect sitting_after("{before}{form}") != sitting_after(before)
 }
 
 test "other keys do nothing" {
   // Letters, Up, Tab, Ctrl-R, Alt-H and Alt-Q.
   var player = Player.new()
   _ = player.press("5\r6{each("x", "y", "Y", "↑", "\t", "\x12", "\x1bh", "\x1bq")}")
-  expect player.game == game_after("5\r6") and not player.session.has_quit()
+  expect player.sitting == sitting_after("5\r6") and not player.session.has_quit()
 }

@@ -8,8 +8,7 @@ import terminal
 import extra/term_ui as ui
 import ./archive { Desk, DeskState, OnDisk }
 import ./bread { RowEnd, least_playable_row_end }
-import ./game { Game }
-import ./saving { Records }
+import ./saving { Records, Sitting }
 import ./scribe { Name }
 import ./view
 
@@ -31,9 +30,9 @@ Options is cli.Cli { name as "NAME", smallest as "--smallest N" }
 const time_to_stop = 5s
 
 // Takes over the terminal, runs the view until it ends, and then puts the terminal back.
-fn run_on_screen(edit game: Game) -> ui.Ending {
+fn run_on_screen(edit sitting: Sitting) -> ui.Ending {
   (ending, received) = terminal.full_screen(time_to_stop, screen => with ScreenIo = screen.io() {
-    ui.run(edit game, (edit draft, edit provider) => with ui.View = edit provider {
+    ui.run(edit sitting, (edit draft, edit provider) => with ui.View = edit provider {
       view.show(edit draft)
     })
   })
@@ -53,7 +52,7 @@ fn main() -> u8 {
 fn play(name: Name, row_end: RowEnd) -> u8 {
   proved require row_end >= least_playable_row_end
 
-  var game = archive.open(name) catch refusal {
+  var sitting = archive.open(name) catch refusal {
     return match refusal {
       :already_playing => io.report(1, "loaves: {name} is already playing in another window")
       :unreadable(reason) => io.report(1, "loaves: can't read the record {reason}")
@@ -61,8 +60,8 @@ fn play(name: Name, row_end: RowEnd) -> u8 {
     }
   }
 
-  game.set_row_end(row_end)
-  ending = run_on_screen(edit game) catch e {
+  sitting.set_row_end(row_end)
+  ending = run_on_screen(edit sitting) catch e {
     return io.report(1, "loaves: can't use the terminal: {e}")
   }
 

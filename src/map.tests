@@ -1,6 +1,6 @@
 // What the map shows, and what each key does there.
 import ./player {
-  FakeRecords, Pair, Player, every_key, game_after, rows_of, screen_after, tablets_in,
+  FakeRecords, Pair, Player, every_key, rows_of, screen_after, sitting_after, tablets_in,
 }
 import ./saving { Records }
 
@@ -40,27 +40,27 @@ test "the key line and the rules mention the map, in the smallest window" {
 }
 
 test "M or Escape leaves the map, with the same size chosen" {
-  expect game_after("n4\r9m{each("m", "M", "⎋")}") == game_after("n4\r9")
+  expect sitting_after("n4\r9m{each("m", "M", "⎋")}") == sitting_after("n4\r9")
 }
 
 test "the map's cursor stops at the edges, and only Enter leaves the puzzle behind" {
-  var pair = Pair {}
+  var pair = Pair.new()
   pair.press("4\r5\rnhm↑←←")
-  on_first = pair.player.game
+  on_first = pair.player.sitting
   pair.press("ruh5")
-  expect on_first.page == :map(0) and pair.player.game == on_first
+  expect on_first.game.page == :map(0) and pair.player.sitting == on_first
   pair.press("↓↓→→\r")
   expect pair.shows("Puzzle 15 of") and pair.shows("Each worker is owed 7/45")
   pair.press("9m↓↓")
-  expect pair.player.game.page == :map(20)
+  expect pair.game().page == :map(20)
   pair.press("⎋\r")
-  expect pair.player.game.level == 14 and pair.has_row("Your share: 1/9 1 piece")
+  expect pair.game().level == 14 and pair.has_row("Your share: 1/9 1 piece")
   expect pair.has_row("Each worker is still short by 2/45 of a loaf.")
 }
 
 test "every key does on the map what the plain model does" {
   set_time_limit(120s)
-  var pair = Pair {}
+  var pair = Pair.new()
   pair.press("7\r9m{each("", "↓→", "↓↓↓→→→→→")}")
   typed = each(every_key)
   if each(true, false) { pair.press_in_small_window(typed) } else { pair.press(typed) }
@@ -70,5 +70,5 @@ test "every key does on the map what the plain model does" {
 test "other keys do nothing on the map" {
   // Backspace, Ctrl-H, Delete, Tab, Alt-M, Shift-Down and a pasted M.
   key = each("⌫", "\x08", "\x1b[3~", "\t", "\x1bm", "\x1b[1;2B", "\x1b[200~m\x1b[201~")
-  expect game_after("5\rm{key}") == game_after("5\rm")
+  expect sitting_after("5\rm{key}") == sitting_after("5\rm")
 }

@@ -4,6 +4,7 @@ import extra/tui { Style }
 import ./colors
 import ./game { Game }
 import ./round { most_stars }
+import ./saving { Sitting }
 import ./words
 
 const story = [
@@ -25,12 +26,13 @@ const key_guide = [
   ("? and Q", "see this page again, or quit"),
 ]
 
-pub fn welcome(game: Game) {
+pub fn welcome(sitting: Sitting) {
+  game = sitting.game
   greeting = "Welcome, {game.name}! You have {game.stars().with_noun("star", "stars")}."
   page(
     "LOAVES FOR THE WORKERS",
     "{greeting} Press Enter to play.",
-    says_not_saved: not game.is_saved,
+    says_not_saved: not sitting.is_saved,
     () => {
       ui.column(() => for line in story { ui.label(line) })
       ui.column(
@@ -58,11 +60,11 @@ pub fn finale(game: Game) {
   })
 }
 
-pub fn leaving(game: Game) {
+pub fn leaving(sitting: Sitting) {
   page("LEAVING ALREADY?", "Press Y to quit, or Enter to keep playing.", () => {
-    stars = game.unsaved_stars().with_noun("star", "stars")
+    stars = sitting.unsaved_stars().with_noun("star", "stars")
     ui.label("Your {stars} won't be kept for next time.", align: :center)
-    why = if game.has_lost_stars() {
+    why = if sitting.has_lost_stars() {
       "Your record is gone, damaged or changed, and the game couldn't save."
     } else {
       "That's what you've won since the game was last able to save."

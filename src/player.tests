@@ -5,7 +5,7 @@ import extra/tui { Frame }
 import ./game { Game }
 import ./plain_game { Model }
 import ./record { Record }
-import ./saving { Records }
+import ./saving { Records, Sitting }
 import ./scribe
 import ./view
 
@@ -44,16 +44,21 @@ pub const every_key: List<Text> = "←→↑↓⎋\r urhnpm?qy/0123456789".char_
 // What --smallest accepts.
 pub type SmallestOption = Int where 10 <= it <= 24
 
-pub data Player { game: Game, session: ui.Session }
+pub data Player { sitting: Sitting, session: ui.Session }
 
-pub fn Player.on_welcome_page(size: (Int, Int)) -> Player {
-  Player { game: Game.new("Abcdefghijkl"), session: ui.Session.new(size) }
+pub fn Player.on_welcome_page(
+  size: (Int, Int),
+  saved: Record? = none,
+  can_save: Bool = true,
+) -> Player {
+  if saved?.breaks_rules() == true { panic("its own record was refused") }
+  Player { sitting: Sitting.begin("Abcdefghijkl", saved, can_save), session: ui.Session.new(size) }
 }
 
 // Starts at the first puzzle.
 pub fn Player.new(size: (Int, Int) = (80, 24)) -> Player {
   var player = Player.on_welcome_page(size)
-  player.game.act(:give, 0s)
+  player.sitting.act(:play(:give), 0s)
   player
 }
 
@@ -67,9 +72,11 @@ pub fn Player.with_unsaved_win() -> Player {
 
 pub fn Player.press(edit self, typed: Str) -> Frame {
   @session.send_keys(typed.char_list().map(key => sent_for(key)).join(""))
-  edit game = @game
-  @session.render((edit provider) => with ui.View = edit provider { view.show(edit game) })
+  edit sitting = @sitting
+  @session.render((edit provider) => with ui.View = edit provider { view.show(edit sitting) })
 }
+
+pub fn Player.game(self) -> read Game { @sitting.game }
 
 pub fn Player.frame(edit self) -> Frame { @press("") }
 
@@ -81,11 +88,13 @@ pub fn Player.wait(edit self, pause: Duration) -> Frame {
   @frame()
 }
 
-pub fn game_after(typed: Str) -> Game {
+pub fn sitting_after(typed: Str) -> Sitting {
   var player = Player.new()
   _ = player.press(typed)
-  player.game
+  player.sitting
 }
+
+pub fn game_after(typed: Str) -> Game { sitting_after(typed).game }
 
 pub fn screen_after(typed: Str) -> Text {
   var player = Player.new()
@@ -131,10 +140,12 @@ pub fn loaves_in(frame: Frame) -> Int {
 }
 
 // The game in its smallest window, beside the plain model. They're compared after every key.
-pub data Pair { player: Player = Player.new((76, 20)), model: Model = Model.new() }
+pub data Pair { player: Player, model: Model }
+
+pub fn Pair.new() -> Pair { Pair { player: Player.new((76, 20)), model: Model.new() } }
 
 pub fn Pair.with_unsaved_win() -> Pair {
-  var pair = Pair {}
+  var pair = Pair.new()
   pair.set_saving_fails(true)
   pair.press("4\r5\r")
   pair
@@ -144,7 +155,7 @@ pub fn Pair.with_row_end(row_end: SmallestOption) -> Pair { Pair.back_after("", 
 
 // Types with the whole row, and comes back with a shorter one.
 pub fn Pair.back_after(typed: Str, row_end: SmallestOption) -> Pair {
-  var pair = Pair {}
+  var pair = Pair.new()
   pair.press(typed)
   pair.restart(row_end)
   pair
@@ -154,7 +165,7 @@ pub fn Pair.press(edit self, typed: Str) {
   for key in typed.chars {
     if @model.has_quit { return }
     frame = @player.press("{key}")
-    @model.press(key, suggested: @player.game.selected)
+    @model.press(key, suggested: @game().selected)
     expect @player.session.has_quit() == @model.has_quit
     if not @model.has_quit { expect_agreement(frame, @model) }
   }
@@ -166,6 +177,8 @@ pub fn Pair.wait(edit self, pause: Duration) {
   @model.wait(pause)
   expect_agreement(@player.wait(pause), @model)
 }
+
+pub fn Pair.game(self) -> read Game { @player.sitting.game }
 
 pub fn Pair.shows(edit self, text: Str) -> Bool { @player.shows(text) }
 
@@ -183,12 +196,8 @@ pub fn Pair.delete_record(edit self) {
 
 // Drops the game, whether or not it has quit, and starts again from what was saved.
 pub fn Pair.restart(edit self, row_end: SmallestOption = 24) {
-  @player = Player.on_welcome_page((76, 20))
-  if Records.kept is some(saved) {
-    @player.game = Game.restore(@player.game.name, saved) else panic("its own record was refused")
-  }
-
-  @player.game.set_row_end(row_end)
+  @player = Player.on_welcome_page((76, 20), Records.kept)
+  @player.sitting.set_row_end(row_end)
   @model.restart(row_end)
   expect_agreement(@player.frame(), @model)
   @press("\r")
@@ -219,7 +228,7 @@ pub fn Pair.win(edit self) {
 }
 
 pub fn Pair.win_every_open_puzzle(edit self) {
-  while not @player.game.round().is_solved() {
+  while not @game().round().is_solved() {
     @win()
     @press("p")
   }

@@ -16,7 +16,7 @@ test "the right arrow stops at the end of any row" {
   row_end = each(10..=24)
   var pair = Pair.with_row_end(row_end)
   pair.press("→".repeat(row_end))
-  expect pair.player.game.selected == row_end
+  expect pair.game().selected == row_end
 }
 
 test "two digits join only if they make a size in the row" {
@@ -34,7 +34,7 @@ test "two digits join only if they make a size in the row" {
   )
   var pair = Pair.with_row_end(row_end)
   pair.press(typed)
-  expect pair.player.game.selected == size
+  expect pair.game().selected == size
 }
 
 test "with fifteenths in the smallest window, 1 and 5 join, but 1 and 6 don't" {
@@ -52,7 +52,7 @@ test "typing the greedy method's crumb says where the sizes stop" {
   (row_end, refusal) = each((24, "1/18 is too big by 1/20."), (12, "1/8 is too big by 43/360."))
   var pair = Pair.with_row_end(row_end)
   pair.press("3\r9\r180\r")
-  expect pair.player.game.share().pieces == [3, 9] and pair.shows("short by 1/180 of")
+  expect pair.game().share().pieces == [3, 9] and pair.shows("short by 1/180 of")
   expect pair.shows(refusal) and pair.shows("The sizes stop at 1/{row_end}.")
 }
 
@@ -90,7 +90,7 @@ test "with twelfths, nine puzzles are open" {
   var pair = Pair.with_row_end(12)
   for number in [2, 3, 4, 5, 7, 8, 9, 10, 1] {
     pair.press("n")
-    expect pair.player.game.level + 1 == number
+    expect pair.game().level + 1 == number
   }
 }
 
@@ -98,30 +98,30 @@ test "the map marks a closed puzzle, says why, and won't go there" {
   var pair = Pair.with_row_end(12)
   pair.press("m→→→→→\r ")
   frame = pair.player.frame()
-  expect pair.player.game.page == :map(5) and tablets_in(frame)[0] == "1 2 3 4 5 6 ×"
+  expect pair.game().page == :map(5) and tablets_in(frame)[0] == "1 2 3 4 5 6 ×"
   expect rows_of(frame).last()
     == "←↑↓→ move × needs a piece smaller than 1/12 M or Esc go back Q quit"
   pair.press("←")
   expect pair.shows("Enter or Space go there")
   pair.press("\r")
-  expect pair.player.game.level == 4
+  expect pair.game().level == 4
 }
 
 test "a scribe who left off in a closed puzzle starts in the next open one, and loses nothing" {
   (left_at, starts_at) = each((5, 6), (23, 0))
-  var pair = Pair {}
+  var pair = Pair.new()
   pair.press("{"n".repeat(left_at)}h")
   pair.win()
-  before = pair.player.game.rounds
+  before = pair.game().rounds
   pair.restart(row_end: 12)
-  expect pair.player.game.level == starts_at and pair.player.game.stars() == 2
+  expect pair.game().level == starts_at and pair.game().stars() == 2
   pair.restart()
-  expect pair.player.game.level == left_at
+  expect pair.game().level == left_at
 
   pair.restart(row_end: 12)
   pair.press("nm")
   pair.restart()
-  expect pair.player.game.level == starts_at + 1 and pair.player.game.rounds == before
+  expect pair.game().level == starts_at + 1 and pair.game().rounds == before
 }
 
 // Solving every open puzzle
@@ -133,7 +133,7 @@ test "solving every open puzzle doesn't earn the finale" {
     pair.press("n")
   }
 
-  game = pair.player.game
+  game = pair.game()
   expect game.page is :puzzle and game.level == 0 and game.stars() == 27
 }
 
@@ -170,7 +170,7 @@ test "any shorter row says when it's finished, beside any notice, but only of a 
 }
 
 test "smaller pieces aren't promised to open more once all 24 are solved" {
-  var pair = Pair {}
+  var pair = Pair.new()
   pair.win_every_open_puzzle()
   pair.restart(row_end: 12)
   expect pair.shows("Press N to go on") and not pair.shows(all_solved)
@@ -180,36 +180,36 @@ test "smaller pieces aren't promised to open more once all 24 are solved" {
 
 test "a piece from beyond the row can be taken back, but not handed out again" {
   var pair = Pair.back_after("5\r17\r", row_end: 12)
-  expect pair.player.game.share().pieces == [5, 17]
+  expect pair.game().share().pieces == [5, 17]
   pair.press("9u\r")
-  expect pair.player.game.share().pieces == [5, 9]
+  expect pair.game().share().pieces == [5, 9]
 }
 
 test "Backspace follows a hint about a piece beyond the row, while that hint shows" {
   (typed, kept) = each(("hu", 5), ("5hu", 5), ("h/u", 5), ("h→u", 17))
   var pair = Pair.back_after("17\r5\r", row_end: 12)
   pair.press(typed)
-  expect pair.player.game.share().pieces == [kept]
+  expect pair.game().share().pieces == [kept]
 }
 
 test "a hint never suggests a size beyond the row, but builds on one that's cut" {
   // 31/72 is 1/3 + 1/18 + 1/24 or 1/4 + 1/8 + 1/18.
   var pair = Pair.back_after("ppppp3\r24\r", row_end: 18)
   pair.press("h\r")
-  expect pair.player.game.share().pieces == [3, 24, 18] and pair.player.game.stars() == 2
+  expect pair.game().share().pieces == [3, 24, 18] and pair.game().stars() == 2
   pair.press("uuh")
-  expect pair.player.game.notice == :hinted(:take_back(3))
+  expect pair.game().notice == :hinted(:take_back(3))
 }
 
 test "every open puzzle can be won by its hints, with any row" {
   set_time_limit(120s)
   var pair = Pair.with_row_end(each(10..=24))
-  while not pair.player.game.round().is_solved() {
-    while not pair.player.game.round().is_solved() { pair.press("h\r") }
+  while not pair.game().round().is_solved() {
+    while not pair.game().round().is_solved() { pair.press("h\r") }
     pair.press("n")
   }
 
-  game = pair.player.game
+  game = pair.game()
   for at, played in game.rounds { expect played.is_solved() == game.is_open(at) }
 }
 
@@ -224,5 +224,5 @@ test "doing as the hints say wins, whatever was cut with a longer row" (
   puzzle = levels.all[row * 6 + column].puzzle
   var pair = Pair.back_after(typed, row_end: max(option, puzzle.row_end_needed))
   for _ in 0..cut.size + puzzle.greedy.size { pair.obey_hint() }
-  expect pair.player.game.share().standing() is :won
+  expect pair.game().share().standing() is :won
 }

@@ -9,11 +9,11 @@ test "the puzzle says Not saved from when a save fails until one works" {
   var player = Player.new((76, 20))
   expect not player.press("4\r").text().contains("Not saved")
   Records.is_failing = true
-  expect player.press("5\r").text().contains("Not saved") and player.game.stars() == 3
+  expect player.press("5\r").text().contains("Not saved") and player.game().stars() == 3
   Records.is_failing = false
   expect player.press("→\r").text().contains("Not saved")  // That piece is refused.
   expect not player.press(each("n", "p", "u", "r", "h")).text().contains("Not saved")
-  expect Records.kept == player.game.record()
+  expect Records.kept == player.game().record()
 }
 
 test "Q quits" {
@@ -36,11 +36,11 @@ test "Q tries to save again, even while its question shows" {
   _ = player.press(each("4\r5\r", "4\r5\rq", "h"))
   Records.is_failing = false
   _ = player.press("q")
-  expect player.session.has_quit() and Records.kept == player.game.record()
+  expect player.session.has_quit() and Records.kept == player.game().record()
 }
 
 test "Q writes nothing when there's nothing to put right" {
-  var pair = Pair {}
+  var pair = Pair.new()
   pair.press(each("", "4\r5\r", "p"))
   if each(true, false) { pair.restart(row_end: 12) }  // This moves on from puzzle 24.
   saves = Records.save.calls.size
@@ -50,8 +50,8 @@ test "Q writes nothing when there's nothing to put right" {
 
 test "Q leaves alone a record that came late, if nothing was played" {
   theirs = game_after("3\r").record()
-  var player = Player.new()
-  player.game.note_save(has_worked: false)
+  var player = Player.on_welcome_page((80, 24), can_save: false)
+  _ = player.press("\r")
   Records.kept = theirs
   _ = player.press("q")
   expect player.session.has_quit() and Records.kept == theirs
@@ -89,7 +89,7 @@ test "Q asks first if there are stars to lose" {
 }
 
 test "the question says why the stars are at risk, in the smallest window" {
-  var pair = Pair {}
+  var pair = Pair.new()
   pair.press("4\r5\r")
   pair.set_saving_fails(true)
   pair.press("n4\r7\rq")
@@ -128,13 +128,13 @@ test "other keys leave the question showing" {
   var player = Player.with_unsaved_win()
   player.session.resize(each((80, 24), (60, 15)))
   _ = player.press("q{key}")
-  expect player.game.is_leaving and not player.session.has_quit()
+  expect player.sitting.is_leaving and not player.session.has_quit()
 }
 
 test "a digit from before the question about quitting doesn't join one after it" {
   var pair = Pair.with_unsaved_win()
   pair.press("1q\r2")
-  expect pair.player.game.selected == 2
+  expect pair.game().selected == 2
 }
 
 test "every key does to the question about quitting what the plain model does" {
@@ -193,12 +193,12 @@ test "in a window of any size, Q keeps asking, Enter withdraws the question and 
 ) {
   set_time_limit(120s)
   var player = Player.with_unsaved_win()
-  won = player.game
+  won = player.sitting
   player.session.resize((Int(columns), Int(rows)))
   _ = player.press("qQq")
-  expect player.game.is_leaving and not player.session.has_quit()
+  expect player.sitting.is_leaving and not player.session.has_quit()
   _ = player.press("\ry")
-  expect player.game == won and not player.session.has_quit()
+  expect player.sitting == won and not player.session.has_quit()
   _ = player.press("qy")
   expect player.session.has_quit()
 }

@@ -39,8 +39,8 @@ test "three wins make a pupil an apprentice" {
 test "solving every level leads to the finale, once" {
   var player = Player.new()
   for level in 0..24 {
-    expect player.game.page == :puzzle and player.game.level == level
-    while player.game.share().standing() is not :won { _ = player.press("h\r") }
+    expect player.game().page == :puzzle and player.game().level == level
+    while player.game().share().standing() is not :won { _ = player.press("h\r") }
     _ = player.press("n")
   }
 
@@ -50,7 +50,7 @@ test "solving every level leads to the finale, once" {
 }
 
 test "the rank and the stars are right at every step of a whole game" {
-  var pair = Pair {}
+  var pair = Pair.new()
   for level in 0..24 {
     if level == 23 { pair.set_saving_fails(true) }
     pair.press(["", "h", "h\rh", "24\r23\rhuhuh"][level % 4])

@@ -1,6 +1,6 @@
 // What the screen shows.
 import extra/term_ui as ui
-import extra/tui { Key, Mods, Run, Style }
+import extra/tui { Run, Style }
 import ./bars
 import ./bread
 import ./colors
@@ -12,7 +12,7 @@ import ./loaves
 import ./map
 import ./pages
 import ./picker
-import ./saving
+import ./saving { Sitting }
 import ./share { Share }
 import ./words
 
@@ -20,45 +20,45 @@ const least_columns = 76
 const least_rows = 20
 const cheering_beat = 120ms
 
-pub fn show(edit game: Game) {
-  // In a window of any size, it quits only with the game's say, or at a Y while the question shows.
+pub fn show(edit sitting: Sitting) {
+  // In a window of any size, it quits only if the sitting agrees, or at a Y while the question
+  // shows.
   claim before ui.quit() {
-    last Game.ask_to_quit returned true
-      or (old game).is_leaving and last is_yes_pressed returned true
+    last Sitting.ask_to_quit returned true
+      or (old sitting).is_leaving and last is_yes_pressed returned true
   }
 
-  // The game is asked once for each Q, and for no other key.
-  claim Game.ask_to_quit.calls.size <= 1
-  claim before Game.ask_to_quit(_) { last is_quit_pressed returned true }
+  // The sitting is asked once for each Q, and for no other key.
+  claim Sitting.ask_to_quit.calls.size <= 1
+  claim before Sitting.ask_to_quit(_) { last is_quit_pressed returned true }
 
-  // No change to the game, and no answer to Q, gets round the saving.
-  claim never uses Game.act except [saving.act]
-  claim never uses Game.act_on_map except [saving.act_on_map]
-  claim never uses Game.ask_to_quit except [saving.ask_to_quit]
-  claim never uses Game.note_save except [saving.act, saving.act_on_map, saving.ask_to_quit]
-  claim never uses Game.note_record except [saving.ask_to_quit]
+  // No change to the game gets round the saving, and nothing else makes a star count as saved.
+  claim never uses Game.act except [Sitting.act]
+  claim never uses Game.act_on_map except [Sitting.act]
+  claim never uses Sitting.save except [Sitting.act, Sitting.ask_to_quit]
+  claim never uses Sitting.stars_still_in except [Sitting.ask_to_quit]
 
-  if game.is_leaving and is_yes_pressed() { ui.quit() }
-  if is_quit_pressed() and saving.ask_to_quit(edit game) { ui.quit() }
+  if sitting.is_leaving and is_yes_pressed() { ui.quit() }
+  if is_quit_pressed() and sitting.ask_to_quit() { ui.quit() }
   ui.with_size((columns, rows) => {
     has_room = columns >= least_columns and rows >= least_rows
 
     // The question can be withdrawn in any window, since a key that does so does nothing else.
-    if has_room or game.is_leaving { read_keys(edit game) }
-    if not has_room { return small_window(game) }
-    if game.is_leaving { return pages.leaving(game) }
-    match game.page {
-      :welcome => pages.welcome(game)
-      :puzzle => board(game, rows)
-      :map(cursor) => map_page(game, cursor)
-      :finale => pages.finale(game)
+    if has_room or sitting.is_leaving { read_keys(edit sitting) }
+    if not has_room { return small_window(sitting) }
+    if sitting.is_leaving { return pages.leaving(sitting) }
+    match sitting.game.page {
+      :welcome => pages.welcome(sitting)
+      :puzzle => board(sitting, rows)
+      :map(cursor) => map_page(sitting, cursor)
+      :finale => pages.finale(sitting.game)
     }
   })
 }
 
-fn small_window(game: Game) {
-  if game.is_leaving {
-    stars = game.unsaved_stars().with_noun("star", "stars")
+fn small_window(sitting: Sitting) {
+  if sitting.is_leaving {
+    stars = sitting.unsaved_stars().with_noun("star", "stars")
     ui.text("Press Y to quit and lose your {stars}, or Enter to keep playing.")
   } else {
     ui.text("Please make the window at least {least_columns} by {least_rows}, or press Q to quit.")
@@ -69,33 +69,26 @@ fn is_quit_pressed() -> Bool { ui.is_pressed(:char('q')) or ui.is_pressed(:char(
 
 fn is_yes_pressed() -> Bool { ui.is_pressed(:char('y')) or ui.is_pressed(:char('Y')) }
 
-fn read_keys(edit game: Game) {
+fn read_keys(edit sitting: Sitting) {
   ui.intercept_keys(event => {
-    if event is :key(key, mods) and press(edit game, key, mods) { return true }
-    game.end_number()
+    if event is :key(key, mods)
+        and keys.command_for(key, mods, sitting.is_on_map()) is some(command) {
+      sitting.act(command, ui.elapsed())
+      return true
+    }
+
+    sitting.end_number()
     false
   })
 }
 
-// Returns whether the key has an action.
-fn press(edit game: Game, key: Key, mods: Mods) -> Bool {
-  if game.is_on_map() {
-    action = keys.map_action_for(key, mods) else return false
-    saving.act_on_map(edit game, action)
-  } else {
-    action = keys.action_for(key, mods) else return false
-    saving.act(edit game, action, ui.elapsed())
-  }
-
-  true
-}
-
 // The loaves take all the rows that the rest leaves.
-fn board(game: Game, rows: Int) {
+fn board(sitting: Sitting, rows: Int) {
+  game = sitting.game
   share = game.share()
   ui.column(gap: if rows >= 24 { 1 } else { 0 }, padding: (2, 0), () => {
     ui.column(() => {
-      header(game, puzzle_title(game))
+      header(sitting, puzzle_title(game))
       ui.label(words.task(levels.all[game.level]), style: Style { bold: true })
       ui.canvas((edit frame) => loaves.draw(edit frame, share))
       workers(share)
@@ -124,9 +117,10 @@ fn board(game: Game, rows: Int) {
   ])
 }
 
-fn map_page(game: Game, cursor: Int) {
+fn map_page(sitting: Sitting, cursor: Int) {
+  game = sitting.game
   ui.column(padding: (2, 0), () => {
-    header(game, "{game.name}'s map · {game.solved_count()} of {game.rounds.size} solved")
+    header(sitting, "{game.name}'s map · {game.solved_count()} of {game.rounds.size} solved")
     ui.canvas((edit frame) => map.draw(edit frame, game, cursor))
   })
 
@@ -144,15 +138,15 @@ fn puzzle_title(game: Game) -> Text {
   "{place} · Puzzle {game.level + 1} of {game.rounds.size} · {words.score(game.round())}"
 }
 
-fn header(game: Game, title: Str) {
-  right = "{words.rank(game.solved_count())} · ★ {game.stars()} "
+fn header(sitting: Sitting, title: Str) {
+  right = "{words.rank(sitting.game.solved_count())} · ★ {sitting.game.stars()} "
   ui.canvas(height: :fixed(1), (edit frame) => {
     style = Style { color: colors.crust, reverse: true }
     frame.put(0, 0, " {title}".pad_end(frame.columns), style)
     frame.put(frame.columns - right.char_count(), 0, right, style)
   })
 
-  if not game.is_saved { pages.not_saved() }
+  if not sitting.is_saved { pages.not_saved() }
 }
 
 fn workers(share: Share) {

@@ -41,7 +41,7 @@ test "the screen says exactly how short a share is" {
 }
 
 test "a share of many small pieces still says exactly what's missing" {
-  var pair = Pair {}
+  var pair = Pair.new()
   pair.press("p")
   for size in reverse 2..=24 { pair.press("{size}\r") }
   expect pair.model.pieces().size == 15
@@ -50,11 +50,11 @@ test "a share of many small pieces still says exactly what's missing" {
 test "whatever is pressed, the screen says exactly what's missing" (actions: List<game.Action>) {
   var player = Player.new()
   for action in actions {
-    player.game.act(action, 0s)
-    if player.game.page is not :puzzle { continue }
+    player.sitting.act(:play(action), 0s)
+    if player.game().page is not :puzzle { continue }
 
     // This works in ordinary fractions, and not in specks.
-    share = copy player.game.share()
+    share = copy player.game().share()
     var top = share.puzzle.loaves, bottom = share.puzzle.workers
     for piece in share.pieces {
       (top, bottom) = (top * piece - bottom, bottom * piece)
@@ -120,7 +120,7 @@ test "every loaf and every worker is drawn, and a win leaves no bread" {
   expect whole_loaves(frame) == puzzle.loaves
   expect frame.text().count("Λ") == puzzle.workers
 
-  while player.game.share().standing() is not :won { _ = player.press("h\r") }
+  while player.game().share().standing() is not :won { _ = player.press("h\r") }
   expect not player.shows("▇")
 }
 
@@ -135,13 +135,12 @@ test "the workers cheer only for a win, and keep moving" {
 // The rules page
 
 test "the game opens on the rules, which fit the smallest window" {
-  var player = Player.on_welcome_page((least_columns, least_rows))
-  is_saved = each(true, false)
-  player.game.note_save(has_worked: is_saved)
+  can_save = each(true, false)
+  var player = Player.on_welcome_page((least_columns, least_rows), can_save: can_save)
   rules = player.frame().text()
-  expect rules.contains("Not saved") != is_saved and rules.contains("Press Enter to play.")
+  expect rules.contains("Not saved") != can_save and rules.contains("Press Enter to play.")
   expect rules.contains("No size may be used twice") and not rules.contains("…")
-  expect player.press("\r").text().contains("is owed 9/20") and player.game.notice is none
+  expect player.press("\r").text().contains("is owed 9/20") and player.game().notice is none
 }
 
 test "? shows the rules again, and the share is still there afterwards" {
@@ -154,7 +153,7 @@ test "? shows the rules again, and the share is still there afterwards" {
 test "every level fits the smallest window, and can be won there by hints" {
   var player = Player.new((least_columns, least_rows))
   _ = player.press("n".repeat(each(0..24)))
-  while player.game.share().standing() is not :won {
+  while player.game().share().standing() is not :won {
     expect not player.press("h").text().contains("…")
     expect not player.press("\r").text().contains("…")
   }
