@@ -14,6 +14,7 @@ import ./pages
 import ./picker
 import ./saving { Sitting }
 import ./share { Share }
+import ./warning
 import ./words
 
 const least_columns = 76
@@ -21,8 +22,7 @@ const least_rows = 20
 const cheering_beat = 120ms
 
 pub fn show(edit sitting: Sitting) {
-  // In a window of any size, it quits only if the sitting agrees, or at a Y while the question
-  // shows.
+  // In a window of any size, it quits only if Q is allowed, or at a Y while the question shows.
   claim before ui.quit() {
     last Sitting.ask_to_quit returned true
       or (old sitting).is_leaving and last is_yes_pressed returned true
@@ -58,10 +58,9 @@ pub fn show(edit sitting: Sitting) {
 
 fn small_window(sitting: Sitting) {
   if sitting.is_leaving {
-    stars = sitting.unsaved_stars().with_noun("star", "stars")
-    ui.text("Press Y to quit and lose your {stars}, or Enter to keep playing.")
+    ui.text(words.leaving_in_brief(sitting))
   } else {
-    ui.text("Please make the window at least {least_columns} by {least_rows}, or press Q to quit.")
+    ui.text(words.request_for_room(least_columns, least_rows))
   }
 }
 
@@ -146,7 +145,7 @@ fn header(sitting: Sitting, title: Str) {
     frame.put(frame.columns - right.char_count(), 0, right, style)
   })
 
-  if not sitting.is_saved { pages.not_saved() }
+  warning.show(sitting)
 }
 
 fn workers(share: Share) {
@@ -186,10 +185,10 @@ fn sum_line(title: Str, denominators: [Int]) {
 
 fn standing_lines(game: Game) {
   is_won = game.share().standing() is :won
-  can_go_on = not game.needs_smaller_pieces()
   style = Style { color: if is_won { colors.good } else { :usual }, bold: true }
-  ui.label(words.standing(game.share(), can_go_on), style: style)
-  if is_won and not can_go_on { ui.label(words.all_open_solved, style: style) }
+  for line in words.standing(game.share(), game.needs_smaller_pieces()) {
+    ui.label(line, style: style)
+  }
 }
 
 fn notice_lines(game: Game) {
@@ -199,12 +198,7 @@ fn notice_lines(game: Game) {
     :hinted(_) | :took_back(_) => colors.advice
   }
 
-  ui.label(words.notice(notice), style: Style { color })
-
-  // A long fraction would leave no room for this in the same row.
-  if notice is :refused(_, :too_big(_)) and game.share().is_short_by_less_than(game.row_end) {
-    ui.label(words.sizes_stop(game.row_end), style: Style { color })
-  }
+  for line in words.answer(notice, game) { ui.label(line, style: Style { color }) }
 }
 
 fn key_line(uses_of_keys: [(Str, Str)]) {
