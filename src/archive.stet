@@ -60,17 +60,16 @@ pub fn open(name: Name) -> Sitting {
     is_locked = false
   }
 
-  Sitting.begin(name, load_at_start(name), can_save: is_locked)
+  resume(name, can_save: is_locked) else Sitting.new(name, can_save: is_locked)
 }
 
-// With no folder, the game starts afresh. A record may turn up later, as when a disk is plugged in,
-// so `write` looks again.
-fn load_at_start(name: Name) -> Record? {
-  claim if succeeds and result is some(saved) { saved.is_fair() }
-
+// Returns none if there's no record, or no folder to look in. A record may turn up later, as when a
+// disk is plugged in, so `write` looks again.
+fn resume(name: Name, can_save: Bool) -> Sitting? {
   path = file_of(name, "json") catch _ { return none }
   if not has_folder() { return none }
-  load(path) catch io.Error(reason) { fail Refusal.unreadable(reason) }
+  found = decode(path) catch io.Error(reason) { fail Refusal.unreadable(reason) }
+  Sitting.restore(name, try found, can_save) else fail damaged(path)
 }
 
 fn has_folder() -> Bool {
@@ -152,14 +151,18 @@ fn lock(name: Name) {
 
 // Returns none if there's no record, and fails if there's one that's damaged or can't be read.
 fn load(path: Path) -> Record? {
-  claim if succeeds and result is some(saved) { saved.is_fair() }
+  saved = try decode(path)
+  if saved.breaks_rules() { fail damaged(path) }
+  saved
+}
 
+// The same, but it leaves the game's rules for the caller to check.
+fn decode(path: Path) -> Record? {
   found = try io.stat_no_follow(path)
 
   // A link could lead to another scribe's record, or out of the folder.
   if found.kind is :link { fail io.error(path, :link) }
-  damaged = Refusal.damaged(path.display())
-  saved = json.decode_saved<Record>(io.read(path)) catch json.Error(_) { fail damaged }
-  if saved.breaks_rules() { fail damaged }
-  saved
+  json.decode_saved<Record>(io.read(path)) catch json.Error(_) { fail damaged(path) }
 }
+
+fn damaged(path: Path) -> Refusal { :damaged(path.display()) }

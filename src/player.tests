@@ -51,8 +51,13 @@ pub fn Player.on_welcome_page(
   saved: Record? = none,
   can_save: Bool = true,
 ) -> Player {
-  if saved?.breaks_rules() == true { panic("its own record was refused") }
-  Player { sitting: Sitting.begin("Abcdefghijkl", saved, can_save), session: ui.Session.new(size) }
+  name: scribe.Name = "Abcdefghijkl"
+  sitting = match saved {
+    some(kept) => Sitting.restore(name, kept, can_save) else panic("its own record was refused")
+    none => Sitting.new(name, can_save)
+  }
+
+  Player { sitting, session: ui.Session.new(size) }
 }
 
 // Starts at the first puzzle.

@@ -33,14 +33,16 @@ pub type Sitting {
       and every at, was in left.puzzles { was.stars <= @game.rounds[at].stars }
   }
 
-// Picks up from the scribe's record, if they have one.
-pub fn Sitting.begin(take name: Name, take found: Record?, can_save: Bool) -> Sitting {
-  proved require if found is some(saved) { saved.is_fair() }
-  claim if found is some(saved) { result.game == Game.restore(name, saved) }
-  claim result.unsaved_stars() == 0 and result.is_saved == can_save and not result.is_leaving
+pub fn Sitting.new(take name: Name, can_save: Bool) -> Sitting {
+  Sitting { game: Game.new(name), is_saved: can_save }
+}
 
-  saved = take found else return Sitting { game: Game.new(name), is_saved: can_save }
-  game = Game.restore(name, saved) else panic("the record keeps to the rules")
+// Picks up where the record left off. Returns none if it breaks the game's rules.
+pub fn Sitting.restore(take name: Name, take saved: Record, can_save: Bool) -> Sitting? {
+  claim result?.game == Game.restore(name, saved)
+  claim if result is some(sitting) { sitting.unsaved_stars() == 0 }
+
+  game = try Game.restore(name, saved)
   saved_stars = game.stars()
   Sitting { game, is_saved: can_save, last_saved: saved, saved_stars }
 }
@@ -57,7 +59,8 @@ pub fn Sitting.is_on_map(self) -> Bool { @game.page is :map(_) and not @is_leavi
 // This doesn't save, so if it moves on from a closed puzzle, the record keeps the old place.
 pub fn Sitting.set_row_end(edit self, row_end: RowEnd) {
   proved require row_end >= least_playable_row_end
-  claim self == Sitting { ..old self, game: @game } and @game.rounds == old @game.rounds
+  claim self == Sitting { ..old self, game: @game }
+  claim @game.row_end == row_end and @game.rounds == old @game.rounds
 
   @game.set_row_end(row_end)
 }
