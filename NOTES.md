@@ -41,7 +41,7 @@ None.
   where taking back another would be quicker. For hints, a win may use the sizes in the row and those
   already in the share.
 - A hint selects its piece, so Enter or Backspace follows it. If that piece is beyond the row, the
-  chosen size stays.
+  chosen size stays, and Backspace follows the hint only while it shows.
 - A hint that was already given in that puzzle is free, and taking pieces back doesn't refund one.
 
 **Puzzles and the map**

@@ -123,6 +123,17 @@ fn befall(mishap: Mishap, earlier: Str) {
   }
 }
 
+test "the example in README.md runs as shown" with scenarios {
+  on_new_machine(() => {
+    window = start("Amira", stars: 0)
+    press(window, "4\r5\r", "You beat the greedy method: 2 pieces instead of 3! Press N to go on.")
+    expect has_row(window, "The Village · Puzzle 1 of 24 · Solved ★★★ Pupil · ★ 3")
+    expect has_row(window, "Your share: 1/4 + 1/5 2 pieces")
+    expect has_row(window, "Greedy method: 1/3 + 1/9 + 1/180 3 pieces")
+    quit(window, "")
+  })
+}
+
 test "a scribe comes back to where they left off, and Guest starts afresh" with scenarios {
   on_new_machine(() => {
     quit(start("Amira", stars: 0), "4\r5\rn7\r")
